@@ -1,0 +1,69 @@
+// The eight species, and what wakes the seed of each. A patch is a square meter, so a liter on it
+// is a millimeter of rain.
+import ./calendar { Season, Warmth }
+
+pub type Liters = Int where it >= 0
+
+// A flower blooms once and dies. Shrubs and cactuses bloom every year.
+pub type Form = flower | shrub | cactus
+
+pub table Species | letter: Str | form: Form {
+  poppy           | "p"         | :flower
+  lupine          | "l"         | :flower
+  datura          | "d"         | :flower
+  ghostflower     | "g"         | :flower
+  brittlebush     | "b"         | :shrub
+  creosote        | "c"         | :shrub
+  hedgehog        | "h"         | :cactus
+  saguaro         | "s"         | :cactus
+}
+
+// What a seed waits for. All of its cues have to come in the same season.
+pub data Cues {
+  coolest: Warmth,
+  warmest: Warmth,
+  soak: Liters,  // the least that has to reach the patch, rain and barrel together
+  needs_sun: Bool = false,
+  needs_drought: Bool = false,  // in the season before
+}
+
+pub table Species.cues(self) -> Cues {
+  :poppy       => Cues { coolest: :cold, warmest: :mild, soak: 30, needs_sun: true }
+  :lupine      => Cues { coolest: :cold, warmest: :mild, soak: 40 }
+  :datura      => Cues { coolest: :mild, warmest: :hot, soak: 45 }
+  :ghostflower => Cues { coolest: :cold, warmest: :cold, soak: 60, needs_drought: true }
+  :brittlebush => Cues { coolest: :mild, warmest: :mild, soak: 35, needs_sun: true }
+  :creosote    => Cues { coolest: :hot, warmest: :hot, soak: 60, needs_sun: true }
+  :hedgehog    => Cues { coolest: :mild, warmest: :hot, soak: 35 }
+  :saguaro     => Cues { coolest: :hot, warmest: :hot, soak: 55 }
+}
+
+// A patch that gets less than this in a season has had a drought.
+pub const drought_liters = 15
+
+// What a buried seed can sense in one season.
+pub data Conditions { season: Season, soak: Liters, last_soak: Liters, is_shaded: Bool }
+
+pub fn Species.wakes_in(self, conditions: Conditions) -> Bool {
+  claim result == is_cued(self, conditions)
+
+  cues = @cues()
+  Int(cues.coolest) <= Int(conditions.season.warmth) <= Int(cues.warmest)
+    and conditions.soak >= cues.soak
+    and not (cues.needs_sun and conditions.is_shaded)
+    and not (cues.needs_drought and conditions.last_soak >= drought_liters)
+}
+
+// The cues again, season by season as a gardener would give them, for claims to check the code by.
+pub spec fn is_cued(species: Species, now: Conditions) -> Bool {
+  match species {
+    :poppy => now.season != :summer and now.soak >= 30 and not now.is_shaded
+    :lupine => now.season != :summer and now.soak >= 40
+    :datura => now.season != :winter and now.soak >= 45
+    :ghostflower => now.season == :winter and now.soak >= 60 and now.last_soak < 15
+    :brittlebush => now.season is :autumn | :spring and now.soak >= 35 and not now.is_shaded
+    :creosote => now.season == :summer and now.soak >= 60 and not now.is_shaded
+    :hedgehog => now.season != :winter and now.soak >= 35
+    :saguaro => now.season == :summer and now.soak >= 55
+  }
+}
