@@ -1,21 +1,24 @@
 // The eight species, and what wakes the seed of each. A patch is a square meter, so a liter on it
 // is a millimeter of rain.
 import ./calendar { Season, Warmth }
+import ./chance { Percent }
 
 pub type Liters = Int where it >= 0
 
 // A flower blooms once and dies. Shrubs and cactuses bloom every year.
 pub type Form = flower | shrub | cactus
 
-pub table Species | letter: Str | form: Form {
-  poppy           | "p"         | :flower
-  lupine          | "l"         | :flower
-  datura          | "d"         | :flower
-  ghostflower     | "g"         | :flower
-  brittlebush     | "b"         | :shrub
-  creosote        | "c"         | :shrub
-  hedgehog        | "h"         | :cactus
-  saguaro         | "s"         | :cactus
+// `wakes` is the share of its buried seed that answers the cues, and `perishes` the share that ants
+// and rot take every season.
+pub table Species | letter: Str | form: Form | wakes: Percent | perishes: Percent {
+  poppy           | "p"         | :flower    | 45             | 4
+  lupine          | "l"         | :flower    | 30             | 2
+  datura          | "d"         | :flower    | 35             | 3
+  ghostflower     | "g"         | :flower    | 40             | 1
+  brittlebush     | "b"         | :shrub     | 30             | 5
+  creosote        | "c"         | :shrub     | 20             | 3
+  hedgehog        | "h"         | :cactus    | 20             | 5
+  saguaro         | "s"         | :cactus    | 15             | 5
 }
 
 // What a seed waits for. All of its cues have to come in the same season.
