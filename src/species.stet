@@ -1,24 +1,45 @@
 // The eight species, and what wakes the seed of each. A patch is a square meter, so a liter on it
 // is a millimeter of rain.
 import ./calendar { Season, Warmth }
-import ./chance { Percent }
+import ./chance { Count, Percent }
 
 pub type Liters = Int where it >= 0
 
 // A flower blooms once and dies. Shrubs and cactuses bloom every year.
 pub type Form = flower | shrub | cactus
 
-// `wakes` is the share of its buried seed that answers the cues, and `perishes` the share that ants
-// and rot take every season.
-pub table Species | letter: Str | form: Form | wakes: Percent | perishes: Percent {
-  poppy           | "p"         | :flower    | 45             | 4
-  lupine          | "l"         | :flower    | 30             | 2
-  datura          | "d"         | :flower    | 35             | 3
-  ghostflower     | "g"         | :flower    | 40             | 1
-  brittlebush     | "b"         | :shrub     | 30             | 5
-  creosote        | "c"         | :shrub     | 20             | 3
-  hedgehog        | "h"         | :cactus    | 20             | 5
-  saguaro         | "s"         | :cactus    | 15             | 5
+// wakes:      the share of its buried seed that sprouts in a season that meets its cues
+// perishes:   the share of its buried seed that ants and rot take in every season
+// matures_at: how many seasons it takes to grow up
+// thirst:     what a patch of it drinks in a season
+// frailty:    the percentage of grown plants that die in a season with no water. Past 100, they all
+//             die before the water runs out.
+// blossoms and seeds are what each plant makes when it blooms.
+pub table Species | letter: Str | form: Form | wakes: Percent | perishes: Percent
+    | matures_at: Count | blooms_in: Season | thirst: Liters | frailty: Count | blossoms: Count
+    | seeds: Count {
+  poppy       | "p" | :flower | 45 | 4 | 1  | :spring | 18 | 200 | 1  | 6
+  lupine      | "l" | :flower | 30 | 2 | 2  | :spring | 20 | 200 | 2  | 7
+  datura      | "d" | :flower | 35 | 3 | 1  | :autumn | 26 | 200 | 2  | 6
+  ghostflower | "g" | :flower | 40 | 1 | 1  | :spring | 30 | 200 | 5  | 4
+  brittlebush | "b" | :shrub  | 30 | 5 | 4  | :winter | 16 | 25  | 8  | 8
+  creosote    | "c" | :shrub  | 20 | 3 | 8  | :autumn | 12 | 10  | 6  | 5
+  hedgehog    | "h" | :cactus | 20 | 5 | 12 | :spring | 12 | 4   | 20 | 6
+  saguaro     | "s" | :cactus | 15 | 5 | 40 | :summer | 24 | 2   | 80 | 10
+}
+
+// The season that none of its plants survive.
+pub table Species.killed_by(self) -> Season? {
+  :poppy or :lupine or :ghostflower => :summer
+  :datura                           => :winter
+  :brittlebush or :creosote or :hedgehog or :saguaro => none
+}
+
+// In seasons. The others go to seed first, or outlive the game.
+pub table Species.lifespan(self) -> Count? {
+  :brittlebush => 48
+  :hedgehog    => 64
+  _            => none
 }
 
 // What a seed waits for. All of its cues have to come in the same season.

@@ -1,0 +1,86 @@
+// The plants of one species that came up together in one patch.
+import random
+import ./calendar { Season }
+import ./chance { Count, Percent, share_of }
+import ./species { Liters, Species }
+
+// Until it matures, a plant has shallow roots, and is this frail whatever its species.
+const seedling_frailty = 200
+
+pub data Stand { species: Species, count: Count, age: Count = 0 }
+
+pub type Death = heat | frost | no_shade | thirst | old_age
+
+// What one season did to a stand.
+pub data Fate {
+  species: Species,
+  died: Count = 0,
+  cause: Death? = none,
+  blossoms: Count = 0,
+  seeds: Count = 0,
+}
+
+// What a season gives a stand to live on.
+pub data Lot { season: Season, water: Liters, is_shaded: Bool }
+
+pub fn Stand.is_grown(self) -> Bool { @age >= @species.matures_at }
+pub fn Stand.gives_shade(self) -> Bool { @species.form == :shrub and @is_grown() }
+pub fn Stand.needs_shade(self) -> Bool { @species.form == :cactus and not @is_grown() }
+
+// A young cactus sips too little to count.
+pub fn Stand.thirst(self) -> Liters {
+  if @needs_shade() { 0 } else { @species.thirst }
+}
+
+// Returns what will kill the whole stand in this season, however much water it gets.
+pub fn Stand.doom(self, season: Season, is_shaded: Bool) -> Death? {
+  if @species.killed_by() == season {
+    return if season.warmth == :cold { :frost } else { :heat }
+  }
+
+  if @needs_shade() and not is_shaded { return :no_shade }
+  if @species.lifespan() is some(lifespan) and @age >= lifespan { return :old_age }
+  none
+}
+
+fn Stand.share_lost_to_thirst(self, water: Liters) -> Percent {
+  thirst = @thirst()
+  if water >= thirst { return 0 }
+  frailty = if @is_grown() { @species.frailty } else { seedling_frailty }
+  min((thirst - water) * frailty / thirst, 100)
+}
+
+// Ages the stand by a season. Afterward its count is 0 if it has died or gone to seed.
+pub fn Stand.live(edit self, lot: Lot, edit rng: random.Rng) -> Fate {
+  claim @species == old @species and result.species == @species and @age == old @age + 1
+  claim @count + result.died <= old @count
+
+  // Seed and blossoms come only from plants that lived to be mature.
+  claim if result.seeds > 0 or result.blossoms > 0 {
+    @age >= @species.matures_at and result.died < old @count
+  }
+
+  claim if @species.form == :cactus and old @age < @species.matures_at and not lot.is_shaded {
+    @count == 0 and result.seeds == 0
+  }
+
+  // Plants that get all their water never die of thirst.
+  claim if lot.water >= @species.thirst { result.cause != :thirst }
+
+  doom = @doom(lot.season, lot.is_shaded)
+  died = if doom is none {
+    share_of(@count, @share_lost_to_thirst(lot.water), edit rng)
+  } else {
+    @count
+  }
+
+  has_water_to_bloom = 2 * lot.water >= @thirst()
+  @count -= died
+  @age += 1
+  fate = Fate { species: @species, died, cause: if died > 0 { doom else :thirst } else { none } }
+
+  if not (@is_grown() and lot.season == @species.blooms_in and has_water_to_bloom) { return fate }
+  blooming = @count
+  if @species.form == :flower { @count = 0 }
+  Fate { ..fate, blossoms: blooming * @species.blossoms, seeds: blooming * @species.seeds }
+}
