@@ -1,0 +1,199 @@
+// One square meter of the plot: its water, its plants and its buried seed.
+import random
+import ./calendar { Season }
+import ./chance { Count, Percent }
+import ./seed_bank { SeedBank }
+import ./species { Conditions, Form, Liters, Species, is_cued }
+import ./stand { Fate, Lot, Stand }
+
+// `catches` is the percentage of the rain that soaks in. Runoff from the rocks ends up in the wash.
+pub table Ground | catches: Count {
+  rock           | 70
+  sand           | 100
+  wash           | 130
+}
+
+// How many plants of each form a patch has room for.
+pub table room_for(form: Form) -> Count {
+  :flower           => 20
+  :shrub or :cactus => 1
+}
+
+// The share of its unused water that a patch still has in the next season.
+table water_kept(season: Season, is_shaded: Bool) -> Percent {
+  :autumn or :winter | false => 40
+  :autumn or :winter | true  => 70
+  :spring or :summer | false => 20
+  :spring or :summer | true  => 45
+}
+
+pub type Patch {
+  pub readonly ground: Ground,
+  pub readonly soak: Liters = 0,  // this season's rain and watering
+  pub readonly last_soak: Liters = 0,
+  pub readonly stored: Liters = 0,  // left from earlier seasons, too deep to wake a seed
+  pub readonly stands: List<Stand> = [],
+  banks: List<SeedBank>,
+}
+  claim @banks.size == Species.all.size
+  claim every at, bank in @banks { Int(bank.species) == at }
+
+// How many seeds of a species came up. It's reported, even as 0, whenever they were free to.
+pub data Sprouting { species: Species, count: Count }
+
+// What one season did in a patch. It holds nothing that a gardener couldn't see.
+pub data Story { fates: List<Fate>, sproutings: List<Sprouting> }
+
+pub fn Patch.new(ground: Ground) -> Patch {
+  Patch { ground, banks: Species.all.map(species => SeedBank(species)) }
+}
+
+pub fn Patch.bank(self, species: Species) -> SeedBank { @banks[Int(species)] }
+pub fn Patch.bury(edit self, species: Species, count: Count) { @banks[Int(species)].bury(count) }
+pub fn Patch.catch_rain(edit self, rain: Liters) { @soak += rain * @ground.catches / 100 }
+pub fn Patch.pour(edit self, liters: Liters) { @soak += liters }
+
+pub fn Patch.is_shaded(self) -> Bool {
+  claim result == any stand in @stands {
+    stand.species.form == :shrub and stand.age >= stand.species.matures_at
+  }
+
+  @stands.any(stand => stand.gives_shade())
+}
+
+pub fn Patch.conditions(self, season: Season) -> Conditions {
+  Conditions { season, soak: @soak, last_soak: @last_soak, is_shaded: @is_shaded() }
+}
+
+// An amount of water for each form of plant.
+pub data Shares { cactus: Liters, shrub: Liters, flower: Liters }
+
+fn Shares.total(self) -> Liters { @cactus + @shrub + @flower }
+
+fn Shares.of(self, form: Form) -> Liters {
+  match form {
+    :cactus => @cactus
+    :shrub => @shrub
+    :flower => @flower
+  }
+}
+
+// Plants of one form root at one depth, so what's enough for the thirstiest is enough for them all.
+fn thirsts_of(stands: [Stand]) -> Shares {
+  Shares {
+    cactus: thirst_of(stands, :cactus),
+    shrub: thirst_of(stands, :shrub),
+    flower: thirst_of(stands, :flower),
+  }
+}
+
+fn thirst_of(stands: [Stand], form: Form) -> Liters {
+  var most: Liters = 0
+  for stand in stands {
+    if stand.species.form == form { most = max(most, stand.thirst()) }
+  }
+
+  most
+}
+
+pub fn share_water(supply: Liters, thirsts: Shares) -> Shares {
+  // No water is made up, and none is held back from a thirsty plant.
+  claim result.cactus + result.shrub + result.flower
+    == min(supply, thirsts.cactus + thirsts.shrub + thirsts.flower)
+
+  // The cactus drinks its fill before the shrub gets a drop, and the shrub before the flowers.
+  claim if result.shrub + result.flower > 0 { result.cactus == thirsts.cactus }
+  claim if result.flower > 0 { result.shrub == thirsts.shrub }
+
+  cactus = min(supply, thirsts.cactus)
+  shrub = min(supply - cactus, thirsts.shrub)
+  Shares { cactus, shrub, flower: min(supply - cactus - shrub, thirsts.flower) }
+}
+
+// The stands that water can still help. The others die in this season before they drink.
+fn Patch.viable_stands(self, season: Season) -> List<Stand> {
+  is_shaded = @is_shaded()
+  @stands.filter(stand => stand.doom(season, is_shaded) is none)
+}
+
+// How much more water it would take for no plant here to go thirsty in this season.
+pub fn Patch.shortfall(self, season: Season) -> Liters {
+  max(thirsts_of(@viable_stands(season)).total() - @stored - @soak, 0)
+}
+
+// The standing plants drink and grow, and then seed wakes in the room that's left. New seed is
+// only reported, since the wind may take it to another patch.
+pub fn Patch.pass_season(edit self, season: Season, edit rng: random.Rng) -> Story {
+  claim every at, bank in @banks {
+    bank.arrived == (old @banks)[at].arrived
+      and (bank.sprouted == (old @banks)[at].sprouted
+        or is_cued(bank.species, (old self).conditions(season)))
+  }
+
+  claim every fate in result.fates { fate.seeds == 0 or has_mature(old @stands, fate.species) }
+
+  conditions = @conditions(season)
+  supply = @stored + @soak
+  drinks = share_water(supply, thirsts_of(@viable_stands(season)))
+  fates = grow(edit @stands, conditions, drinks, edit rng)
+  sproutings = sprout(edit @banks, edit @stands, conditions, edit rng)
+  for edit bank in @banks { bank.decay(edit rng) }
+
+  @stored = (supply - drinks.total()) * water_kept(season, conditions.is_shaded) / 100
+  @last_soak = @soak
+  @soak = 0
+  Story { fates, sproutings }
+}
+
+// Whether some of the species will be mature by the end of this season.
+pub spec fn has_mature(stands: [Stand], species: Species) -> Bool {
+  any stand in stands {
+    stand.species == species and stand.age + 1 >= species.matures_at
+  }
+}
+
+fn grow(
+  edit stands: List<Stand>,
+  conditions: Conditions,
+  drinks: Shares,
+  edit rng: random.Rng,
+) -> List<Fate> {
+  claim every fate in result { fate.seeds == 0 or has_mature(old stands, fate.species) }
+
+  var fates = List<Fate>()
+  for edit stand in stands {
+    water = drinks.of(stand.species.form)
+    lot = Lot { season: conditions.season, water, is_shaded: conditions.is_shaded }
+    fates.push(stand.live(lot, edit rng))
+  }
+
+  stands.retain(stand => stand.count > 0)
+  fates
+}
+
+// Seed also sleeps on where its own species is standing, so a species has one stand at most.
+fn room_left(stands: [Stand], species: Species) -> Count {
+  if stands.any(stand => stand.species == species) { return 0 }
+  room_for(species.form)
+    - stands.filter(stand => stand.species.form == species.form).sum(stand => stand.count)
+}
+
+// The species that are harder to wake come later in the list, and get the first claim on the room.
+fn sprout(
+  edit banks: List<SeedBank>,
+  edit stands: List<Stand>,
+  conditions: Conditions,
+  edit rng: random.Rng,
+) -> List<Sprouting> {
+  var sproutings = List<Sprouting>()
+  for at in reverse 0..banks.size {
+    species = banks[at].species
+    room = room_left(stands, species)
+    if room == 0 or not species.wakes_in(conditions) { continue }
+    count = banks[at].wake(conditions, edit rng)
+    sproutings.push(Sprouting { species, count })
+    if count > 0 { stands.push(Stand { species, count: min(count, room) }) }
+  }
+
+  sproutings
+}

@@ -1,0 +1,77 @@
+fn patch_with(take stands: List<Stand>) -> Patch { Patch { ..Patch(:sand), stands } }
+fn grown(species: Species) -> Stand { Stand { species, count: 1, age: species.matures_at } }
+
+fn Patch.growing(self) -> List<(Species, Count)> {
+  @stands.map(stand => (stand.species, stand.count))
+}
+
+fn Patch.pass(edit self, season: Season, liters: Liters, luck: Int = 0) -> Story {
+  var rng = random.new(luck)
+  @pour(liters)
+  @pass_season(season, edit rng)
+}
+
+test "rain and watering add up to a soak, and the ground decides how much rain stays" {
+  var patch = Patch(:rock)
+  patch.catch_rain(20)
+  patch.pour(5)
+  expect patch.soak == 19
+}
+
+test "seedlings past the patch's room are crowded out, and have still left the soil" {
+  var patch = Patch(:sand)
+  patch.bury(:poppy, 100)
+  patch.bury(:lupine, 50)
+  story = patch.pass(:autumn, 40)
+  expect story.sproutings.has(Sprouting { species: :poppy, count: 45 })
+  expect patch.growing() == [(:lupine, 15), (:poppy, 5)]
+  expect patch.bank(:poppy).sprouted == 45
+}
+
+test "seed sleeps on where there's no room, or its own species stands" {
+  var patch =
+    patch_with([Stand { species: :poppy, count: 3 }, Stand { species: :creosote, count: 1 }])
+  patch.bury(:poppy, 100)
+  patch.bury(:brittlebush, 100)
+  _ = patch.pass(:autumn, 39)
+  expect patch.bank(:poppy).sprouted == 0 and patch.bank(:brittlebush).sprouted == 0
+}
+
+test "stored water feeds plants but wakes no seed" {
+  var patch = Patch(:sand)
+  _ = patch.pass(:autumn, 100)
+  patch.bury(:poppy, 100)
+  expect patch.stored == 40
+  expect patch.pass(:winter, 0).sproutings == []
+}
+
+test "a cactus seedling lives under a grown shrub, but not under a young one" {
+  seedling = Stand { species: :saguaro, count: 1 }
+  var shaded = patch_with([grown(:creosote), seedling])
+  var exposed = patch_with([Stand { species: :creosote, count: 1 }, seedling])
+  _ = shaded.pass(:winter, 20)
+  _ = exposed.pass(:winter, 20)
+  expect shaded.growing() == [(:creosote, 1), (:saguaro, 1)]
+  expect exposed.growing() == [(:creosote, 1)]
+}
+
+test "water that kept a nurse alive no longer does once its cactus is grown" {
+  luck = each(0..5)
+  var young = patch_with([grown(:creosote), Stand { species: :saguaro, count: 1 }])
+  var old_pair = patch_with([grown(:creosote), grown(:saguaro)])
+  for turn in 0..39 { _ = young.pass(Season.all[turn % 4], 24, luck * 100 + turn) }
+  for turn in 0..80 {
+    _ = old_pair.pass(Season.all[turn % 4], 24, luck * 100 + turn)
+  }
+
+  expect young.growing() == [(:creosote, 1), (:saguaro, 1)]
+  expect old_pair.growing() == [(:saguaro, 1)]
+}
+
+test "the shortfall is what it takes to save every plant that water can save" {
+  var patch = patch_with([grown(:creosote), grown(:hedgehog), Stand { species: :poppy, count: 20 }])
+  patch.pour(10)
+  expect patch.shortfall(:winter) == 12 + 12 + 18 - 10
+  expect patch.shortfall(:summer) == 12 + 12 - 10
+  expect patch.pass(:winter, patch.shortfall(:winter)).fates.all(fate => fate.died == 0)
+}
