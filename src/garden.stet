@@ -1,0 +1,103 @@
+// The whole plot through its thirty years, with the player's barrel and seed tin.
+import random
+import ./calendar { Season, Turn, season_of, seasons_a_game }
+import ./chance { Count, share_of }
+import ./patch { Patch, Story }
+import ./place { Place, all_places, patch_count }
+import ./species { Liters, Species }
+import ./weather { Outlook, Weather }
+import ./wild
+
+pub const barrel_liters = 400
+pub const roof_square_meters = 4  // The shed's roof feeds the barrel.
+pub const percent_gathered = 10   // of each crop of seed, for the tin
+
+table starting_seed(species: Species) -> Count {
+  :poppy             => 200
+  :lupine or :datura => 100
+  :ghostflower       => 0
+  :brittlebush or :creosote or :hedgehog or :saguaro => 40
+}
+
+pub type Garden {
+  pub readonly seasons_passed: Count = 0,
+  pub readonly barrel: Liters,
+  pub readonly blossoms: Count = 0,  // so far, which is the score
+  tin: List<Count>,                  // by species
+  patches: List<Patch>,
+  weather: Weather,
+  rng: random.Rng,
+}
+  claim @barrel <= barrel_liters and @seasons_passed <= seasons_a_game
+  claim @patches.size == patch_count and @tin.size == Species.all.size
+
+// The same number always gives the same plot and the same weather.
+pub fn Garden.new(number: u32) -> Garden {
+  var rng = random.new(number)
+  var garden = Garden {
+    barrel: barrel_liters / 2,
+    tin: Species.all.map(species => starting_seed(species)),
+    patches: wild.draw_plot(edit rng),
+    weather: Weather(edit rng),
+    rng,
+  }
+
+  garden.start_season()
+  garden
+}
+
+pub fn Garden.is_over(self) -> Bool { @seasons_passed == seasons_a_game }
+
+pub fn Garden.turn(self) -> Turn {
+  require not @is_over()
+
+  @seasons_passed
+}
+
+pub fn Garden.season(self) -> Season { season_of(@turn()) }
+pub fn Garden.rain(self) -> Liters { @weather.rain(@turn()) }
+pub fn Garden.outlook(self) -> Outlook { @weather.outlook(@turn()) }
+pub fn Garden.patch(self, place: Place) -> read Patch { @patches[place.index()] }
+pub fn Garden.in_tin(self, species: Species) -> Count { @tin[Int(species)] }
+
+// The rain comes first, so that the player can see it before choosing whether to add to it.
+fn Garden.start_season(edit self) {
+  rain = @rain()
+  for edit patch in @patches { patch.catch_rain(rain) }
+  @barrel = min(@barrel + rain * roof_square_meters, barrel_liters)
+}
+
+// Returns each patch's story, in the order of `all_places`.
+pub fn Garden.pass_season(edit self) -> List<Story> {
+  require not @is_over()
+  claim @seasons_passed == old @seasons_passed + 1
+
+  season = @season()
+  var stories = List<Story>()
+  for edit patch in @patches { stories.push(patch.pass_season(season, edit @rng)) }
+
+  // New seed falls last, so that none of it sprouts in the season that made it.
+  for place in all_places {
+    for fate in stories[place.index()].fates {
+      @blossoms += fate.blossoms
+      if fate.seeds > 0 { @scatter(fate.species, fate.seeds, place) }
+    }
+  }
+
+  @seasons_passed += 1
+  if not @is_over() { @start_season() }
+  stories
+}
+
+// The gardener gathers a little. Half of the rest falls where it grew, and two gusts each blow a
+// quarter to a patch beside it.
+fn Garden.scatter(edit self, species: Species, seeds: Count, from: Place) {
+  gathered = share_of(seeds, percent_gathered, edit @rng)
+  gust = (seeds - gathered) / 4
+  @tin[Int(species)] += gathered
+  @patches[from.index()].bury(species, seeds - gathered - 2 * gust)
+  neighbors = from.neighbors()
+  for _ in 0..2 {
+    @patches[neighbors[@rng.below(neighbors.size)].index()].bury(species, gust)
+  }
+}
