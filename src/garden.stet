@@ -60,6 +60,65 @@ pub fn Garden.outlook(self) -> Outlook { @weather.outlook(@turn()) }
 pub fn Garden.patch(self, place: Place) -> read Patch { @patches[place.index()] }
 pub fn Garden.in_tin(self, species: Species) -> Count { @tin[Int(species)] }
 
+// How much to give each patch.
+pub type Dose = exactly(Liters) | up_to(Liters) | as_needed
+
+pub type Refusal =
+  | too_little_water(needed: Liters, left: Liters)
+  | too_little_seed(species: Species, needed: Count, left: Count)
+
+fn Garden.liters_for(self, place: Place, dose: Dose) -> Liters {
+  match dose {
+    :exactly(liters) => liters
+    :up_to(soak) => max(soak - @patch(place).soak, 0)
+    :as_needed => @patch(place).shortfall(@season())
+  }
+}
+
+// Waters all of the places or none of them, and returns how much that took.
+pub fn Garden.water(edit self, places: [Place], dose: Dose) -> Liters {
+  claim if fails { identical(self, old self) }
+  claim if succeeds {
+    @barrel == old @barrel - result and @total_soak() == (old self).total_soak() + result
+  }
+
+  amounts: List<Liters> = places.map(place => @liters_for(place, dose))
+  needed = amounts.sum()
+  if needed > @barrel { fail Refusal.too_little_water(needed, @barrel) }
+  for at, place in places { @patches[place.index()].pour(amounts[at]) }
+  @barrel -= needed
+  needed
+}
+
+spec fn Garden.total_soak(self) -> Int { @patches.sum(patch => patch.soak) }
+
+// Sows that many seeds in each of the places, or none at all.
+pub fn Garden.sow(edit self, species: Species, places: [Place], count: Count) {
+  claim fails == (count * places.size > (old self).in_tin(species))
+  claim if fails { identical(self, old self) }
+
+  // Sowing only moves seed from the tin to the soil.
+  claim if succeeds {
+    @in_tin(species) == (old self).in_tin(species) - count * places.size
+  }
+
+  claim every kind: Species { @seed_in_stock(kind) == (old self).seed_in_stock(kind) }
+
+  needed = count * places.size
+  if needed > @in_tin(species) {
+    fail Refusal.too_little_seed(species, needed, @in_tin(species))
+  }
+
+  for place in places {
+    @patches[place.index()].bury(species, count)
+    @tin[Int(species)] -= count
+  }
+}
+
+spec fn Garden.seed_in_stock(self, species: Species) -> Int {
+  @in_tin(species) + @patches.sum(patch => patch.bank(species).buried)
+}
+
 // The rain comes first, so that the player can see it before choosing whether to add to it.
 fn Garden.start_season(edit self) {
   rain = @rain()

@@ -1,3 +1,5 @@
+import ./stand { Fate }
+
 // All the seed of a species that there has ever been.
 fn Garden.seed_ever(self, species: Species) -> Int {
   @in_tin(species) + @patches.sum(patch => patch.bank(species).arrived)
@@ -31,4 +33,50 @@ test "a crop falls where it grew and beside it, apart from a tenth for the tin" 
   expect garden.in_tin(:saguaro) == 40 + 20
   expect garden.patch(corner).bank(:saguaro).buried == 90
   expect corner.neighbors().sum(place => garden.patch(place).bank(:saguaro).buried) == 90
+}
+
+test "watering moves just what's asked from the barrel to the patches" {
+  var garden = Garden(1)
+  places = all_places[..3]
+  before = copy garden
+  expect garden.water(places, :exactly(10)) == 30
+  expect garden.barrel == before.barrel - 30
+  for place in all_places {
+    expect garden.patch(place).soak
+      == before.patch(place).soak + if places.has(place) { 10 } else { 0 }
+  }
+}
+
+test "topping up counts the rain, and skips a patch that has enough" {
+  var garden = Garden(1)
+  (first, second) = (all_places[0], all_places[1])
+  _ = garden.water([first], :up_to(60))
+  rain_caught = garden.patch(second).soak
+  expect garden.water([first, second], :up_to(50)) == 50 - rain_caught
+  expect (garden.patch(first).soak, garden.patch(second).soak) == (60, 50)
+}
+
+test "the last liter and the last seed can be used, but no more" {
+  var garden = Garden(1)
+  places = all_places[..1]
+  expect garden.water(places, :exactly(garden.barrel + 1)) fails :too_little_water(_, _)
+  expect garden.sow(:poppy, places, 201) fails :too_little_seed(:poppy, 201, 200)
+  expect (garden.barrel, garden.tin) == (Garden(1).barrel, Garden(1).tin)
+
+  _ = garden.water(places, :exactly(garden.barrel))
+  garden.sow(:poppy, places, 200)
+  expect (garden.barrel, garden.in_tin(:poppy)) == (0, 0)
+}
+
+test "poppies woken in autumn and kept watered bloom in spring" {
+  var garden = Garden(each(1, 2, 3))
+  place = all_places[0]
+  garden.sow(:poppy, [place], 100)
+  _ = garden.water([place], :up_to(30))
+  for _ in 0..2 {
+    _ = garden.pass_season()
+    _ = garden.water([place], :as_needed)
+  }
+
+  expect garden.pass_season()[0].fates.has(Fate { species: :poppy, blossoms: 20, seeds: 120 })
 }
