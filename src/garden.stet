@@ -11,6 +11,7 @@ import ./wild
 pub const barrel_liters = 400
 pub const roof_square_meters = 4  // The shed's roof feeds the barrel.
 pub const percent_gathered = 10   // of each crop of seed, for the tin
+pub const sifts_a_season = 3
 
 table starting_seed(species: Species) -> Count {
   :poppy             => 200
@@ -23,7 +24,8 @@ pub type Garden {
   pub readonly seasons_passed: Count = 0,
   pub readonly barrel: Liters,
   pub readonly blossoms: Count = 0,  // so far, which is the score
-  tin: List<Count>,                  // by species
+  pub readonly sifts_left: Count = sifts_a_season,
+  tin: List<Count>,  // by species
   patches: List<Patch>,
   weather: Weather,
   rng: random.Rng,
@@ -66,6 +68,7 @@ pub type Dose = exactly(Liters) | up_to(Liters) | as_needed
 pub type Refusal =
   | too_little_water(needed: Liters, left: Liters)
   | too_little_seed(species: Species, needed: Count, left: Count)
+  | no_more_sifting
 
 fn Garden.liters_for(self, place: Place, dose: Dose) -> Liters {
   match dose {
@@ -119,11 +122,31 @@ spec fn Garden.seed_in_stock(self, species: Species) -> Int {
   @in_tin(species) + @patches.sum(patch => patch.bank(species).buried)
 }
 
+// How many seeds of each species lay in a patch, in the order of `Species.all`.
+pub data Sample { place: Place, seeds: List<Count> }
+
+pub fn Garden.sift(edit self, place: Place) -> Sample {
+  claim fails == (old @sifts_left == 0)
+  claim if succeeds {
+    result.place == place and result.seeds.size == Species.all.size and every species: Species {
+      result.seeds[Int(species)] == @patch(place).bank(species).buried
+    }
+  }
+
+  // It all goes back in the ground.
+  claim identical(self, Garden { ..old self, sifts_left: max(old @sifts_left - 1, 0) })
+
+  if @sifts_left == 0 { fail Refusal.no_more_sifting }
+  @sifts_left -= 1
+  Sample { place, seeds: Species.all.map(species => @patch(place).bank(species).buried) }
+}
+
 // The rain comes first, so that the player can see it before choosing whether to add to it.
 fn Garden.start_season(edit self) {
   rain = @rain()
   for edit patch in @patches { patch.catch_rain(rain) }
   @barrel = min(@barrel + rain * roof_square_meters, barrel_liters)
+  @sifts_left = sifts_a_season
 }
 
 // Returns each patch's story, in the order of `all_places`.

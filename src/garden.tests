@@ -80,3 +80,20 @@ test "poppies woken in autumn and kept watered bloom in spring" {
 
   expect garden.pass_season()[0].fates.has(Fate { species: :poppy, blossoms: 20, seeds: 120 })
 }
+
+test "a sample shows what was sown in that patch, and not in the next" {
+  var garden = Garden(1)
+  garden.sow(:saguaro, [all_places[9]], 7)
+  expect garden.sift(all_places[9]).seeds[Int(Species.saguaro)] == 7
+  expect garden.sift(all_places[10]).seeds[Int(Species.saguaro)] == 0
+  expect garden.sift(all_places[9]).seeds[Int(Species.saguaro)] == 7
+}
+
+test "there's time for three samples a season" {
+  var garden = Garden(1)
+  for _ in 0..2 {
+    for place in all_places[..3] { _ = garden.sift(place) }
+    expect garden.sift(all_places[3]) fails :no_more_sifting
+    _ = garden.pass_season()
+  }
+}

@@ -48,7 +48,12 @@ pub fn Patch.new(ground: Ground) -> Patch {
   Patch { ground, banks: Species.all.map(species => SeedBank(species)) }
 }
 
-pub fn Patch.bank(self, species: Species) -> SeedBank { @banks[Int(species)] }
+pub fn Patch.bank(self, species: Species) -> SeedBank {
+  claim result.species == species
+
+  @banks[Int(species)]
+}
+
 pub fn Patch.bury(edit self, species: Species, count: Count) { @banks[Int(species)].bury(count) }
 pub fn Patch.catch_rain(edit self, rain: Liters) { @soak += rain * @ground.catches / 100 }
 pub fn Patch.pour(edit self, liters: Liters) { @soak += liters }
