@@ -17,6 +17,12 @@ table drifts_of(species: Species) -> Drifts {
   :saguaro                  => Drifts { count: 0, peak: 0 }
 }
 
+// What the average patch of the average plot starts with. A drift holds about 2.8 times its peak.
+pub fn typical_seed(species: Species) -> F64 {
+  drifts = drifts_of(species)
+  F64(drifts.count * drifts.peak) * 2.8 / F64(patch_count)
+}
+
 pub fn draw_plot(edit rng: random.Rng) -> List<Patch> {
   claim result.size == patch_count
 
