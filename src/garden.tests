@@ -78,7 +78,7 @@ test "poppies woken in autumn and kept watered bloom in spring" {
     _ = garden.water([place], :as_needed)
   }
 
-  expect garden.pass_season()[0].fates.has(Fate { species: :poppy, blossoms: 20, seeds: 120 })
+  expect garden.pass_season()[0].fates.has(Fate { species: :poppy, blossoms: 20, seeds: 80 })
 }
 
 test "a sample shows what was sown in that patch, and not in the next" {

@@ -71,7 +71,7 @@ test "water that kept a nurse alive no longer does once its cactus is grown" {
 test "the shortfall is what it takes to save every plant that water can save" {
   var patch = patch_with([grown(:creosote), grown(:hedgehog), Stand { species: :poppy, count: 20 }])
   patch.pour(10)
-  expect patch.shortfall(:winter) == 12 + 12 + 18 - 10
+  expect patch.shortfall(:winter) == 12 + 12 + 24 - 10
   expect patch.shortfall(:summer) == 12 + 12 - 10
   expect patch.pass(:winter, patch.shortfall(:winter)).fates.all(fate => fate.died == 0)
 }

@@ -18,10 +18,10 @@ pub type Form = flower | shrub | cactus
 pub table Species | letter: Str | form: Form | wakes: Percent | perishes: Percent
     | matures_at: Count | blooms_in: Season | thirst: Liters | frailty: Count | blossoms: Count
     | seeds: Count {
-  poppy       | "p" | :flower | 45 | 4 | 1  | :spring | 18 | 200 | 1  | 6
-  lupine      | "l" | :flower | 30 | 2 | 2  | :spring | 20 | 200 | 2  | 7
-  datura      | "d" | :flower | 35 | 3 | 1  | :autumn | 26 | 200 | 2  | 6
-  ghostflower | "g" | :flower | 40 | 1 | 1  | :spring | 30 | 200 | 5  | 4
+  poppy       | "p" | :flower | 45 | 4 | 1  | :spring | 24 | 200 | 1  | 4
+  lupine      | "l" | :flower | 30 | 2 | 2  | :spring | 20 | 200 | 2  | 6
+  datura      | "d" | :flower | 35 | 3 | 1  | :autumn | 40 | 200 | 2  | 4
+  ghostflower | "g" | :flower | 40 | 1 | 1  | :spring | 36 | 200 | 5  | 4
   brittlebush | "b" | :shrub  | 30 | 5 | 4  | :winter | 16 | 25  | 8  | 8
   creosote    | "c" | :shrub  | 20 | 3 | 8  | :autumn | 12 | 10  | 6  | 5
   hedgehog    | "h" | :cactus | 20 | 5 | 12 | :spring | 12 | 4   | 20 | 6

@@ -11,7 +11,7 @@ fn live_through(
 test "autumn poppies bloom in spring, and are gone" {
   var stand = Stand { species: :poppy, count: 10 }
   expect live_through(edit stand, :winter) == Fate { species: :poppy }
-  expect live_through(edit stand, :spring) == Fate { species: :poppy, blossoms: 10, seeds: 60 }
+  expect live_through(edit stand, :spring) == Fate { species: :poppy, blossoms: 10, seeds: 40 }
   expect stand.count == 0
 }
 
