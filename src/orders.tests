@@ -1,0 +1,57 @@
+const c3 = Place { column: 2, row: 2 }
+
+fn places_in(line: Str) -> Text {
+  some(:water(places, _)) = parse(line) else panic("not a watering")
+  places.map(place => "{place}").join(" ")
+}
+
+test "each order" {
+  expect parse("sow poppy c3 40") == :sow(:poppy, [c3], 40)
+  expect parse("water c3 10") == :water([c3], :exactly(10))
+  expect parse("water c3 to 30") == :water([c3], :up_to(30))
+  expect parse("water all") == :water(all_places, :as_needed)
+  expect parse("sift c3") == :sift(c3)
+  expect parse("wait") == :wait(1)
+  expect parse("wait 4") == :wait(4)
+  expect parse("map") == :map(:plants)
+  expect parse("map water") == :map(:water)
+  expect parse("map lupine") == :map(:seed(:lupine))
+  expect parse("quit") == :quit
+}
+
+test "case, spacing and shortened names don't matter" {
+  expect parse("  SOW\tSag  C3, 7 ") == :sow(:saguaro, [c3], 7)
+  expect parse(each("", "  ", ",")) is none
+}
+
+test "a block runs between any two corners, and overlaps count once" {
+  expect places_in("water b2:c3") == "B2 C2 B3 C3"
+  expect places_in("water c2:b3 b2,h6 5") == "B2 C2 B3 C3 H6"
+}
+
+test "a patch has to be on the plot" {
+  expect parse("water {each("i1", "a0", "a7", "a11", "a", "a1:", "a1:b2:c3")}") fails :bad_place(_)
+  expect parse("sift {each("all", "a1:a2", "é")}") fails :bad_place(_)
+}
+
+test "an amount has to be a sensible whole number" {
+  word = each("0", "-5", "1.5", "1000001", "99999999999999999999")
+  expect parse(
+    "{each("water a1", "water a1 to", "sow poppy a1", "wait")} {word}"
+  ) fails :bad_amount(_)
+}
+
+test "missing or extra words are refused" {
+  line =
+    each("sow poppy a1", "water", "water 5", "water a1 to", "water a1 5 5", "sift a1 a2", "quit it")
+  expect parse(line) fails :usage(_)
+}
+
+test "an unknown word is shown without its control characters" {
+  expect Mistake.unknown_order("a\u{1b}b").message() == "I don't know 'a\u{fffd}b'. Try 'help'."
+}
+
+test "no line crashes the parser" (verb: u8, rest: Text) {
+  verbs = ["", "sow", "sow poppy", "water", "sift", "wait", "map"]
+  _ = parse("{verbs[Int(verb) % verbs.size]} {rest}") catch _ { none }
+}
