@@ -80,7 +80,8 @@ fn letter_for(form: Form, patch: Patch, story: Story) -> Text {
 pub fn water(garden: Garden) -> List<Text> {
   map = grid(place => {
     patch = garden.patch(place)
-    "{symbol(patch.ground)}{patch.soak}{if patch.shortfall(garden.season()) > 0 { "!" } else { "" }}"
+    mark = if patch.shortfall(garden.season()) > 0 { "!" } else { "" }
+    "{patch.soak}{symbol(patch.ground)}{mark}"
   })
 
   titled("Liters that have reached each patch this season (! thirsty):", map)

@@ -35,5 +35,5 @@ test "the seed map shows the notebook's guesses" {
 test "the water map shows what was poured" {
   var garden = Garden(1)
   _ = garden.water(all_places[..1], :up_to(123))
-  expect water(garden)[2].starts_with("1  {symbol(garden.patch(all_places[0]).ground)}123  ")
+  expect water(garden)[2].starts_with("1  123{symbol(garden.patch(all_places[0]).ground)}  ")
 }

@@ -1,0 +1,158 @@
+// One game, as a conversation: a line comes in, and lines go out.
+import ./calendar { year_of, years }
+import ./chance { Count }
+import ./garden { Dose, Garden, Refusal, barrel_liters }
+import ./maps
+import ./notebook { Notebook }
+import ./orders { Chart, Order }
+import ./patch { Story }
+import ./place { Place, all_places, patch_count }
+import ./species { Species }
+import ./wording { capitalized, listed, whereabouts, wrapped }
+
+const introduction = """
+  The ground looks bare, but it's full of seed that's waiting for the right rain. You have one
+  barrel, a tin of seed and thirty years. Make it bloom. But take care: water at the wrong time,
+  and the garden will wake up only to die.
+  """
+
+pub type Game {
+  number: u32,
+  garden: Garden,
+  notebook: Notebook,
+  last_season: List<Story>,
+  has_quit: Bool = false,
+}
+
+pub fn Game.new(number: u32) -> Game {
+  last_season = List.filled(patch_count, Story { fates: [], sproutings: [] })
+  Game { number, garden: Garden(number), notebook: Notebook(), last_season }
+}
+
+pub fn Game.is_finished(self) -> Bool { @has_quit or @garden.is_over() }
+
+pub fn Game.opening(self) -> List<Text> {
+  var lines: List<Text> = ["THE SLEEPING DESERT GARDEN, plot {@number}", ""]
+  lines += wrapped(introduction)
+  lines.push("")
+  lines + @overview()
+}
+
+pub fn Game.closing(self) -> List<Text> {
+  ["You leave plot {@number} after {@garden.blossoms.with_commas()} blossoms."]
+}
+
+pub fn Game.reply(edit self, line: Str) -> List<Text> {
+  require not @is_finished()
+
+  order = orders.parse(line) catch mistake { return [mistake.message()] }
+  some(given) = order else return []
+  @obey(given) catch refusal { wrapped(excuse(refusal)) }
+}
+
+fn Game.obey(edit self, order: Order) -> List<Text> {
+  match order {
+    :sow(species, places, count) => @sow(species, places, count)
+    :water(places, dose) => @water(places, dose)
+    :sift(place) => @sift(place)
+    :wait(seasons) => @wait(seasons)
+    :map(chart) => @draw(chart)
+    :quit => {
+      @has_quit = true
+      []
+    }
+  }
+}
+
+fn excuse(refusal: Refusal) -> Text {
+  match refusal {
+    :too_little_water(needed, left) =>
+      "Nothing poured: that takes {needed} L, and the barrel has {left}."
+    :too_little_seed(species, needed, left) =>
+      "Nothing sown: that takes {needed} {species.name} seed, and the tin has {left}."
+    :no_more_sifting => "There's no time for more sifting this season."
+  }
+}
+
+fn Game.sow(edit self, species: Species, places: [Place], count: Count) -> List<Text> {
+  @garden.sow(species, places, count)
+  @notebook.note_sowing(species, places, count)
+  sown = "{count * places.size} {species.name} seed in {whereabouts(places)}"
+  wrapped("You sow {sown}. The tin has {@garden.in_tin(species)} left.")
+}
+
+fn Game.water(edit self, places: [Place], dose: Dose) -> List<Text> {
+  poured = @garden.water(places, dose)
+  if poured == 0 and dose == :as_needed {
+    return ["Nothing there is thirsty. To wake seed, give an amount: water C3 to 30"]
+  }
+
+  if poured == 0 { return ["It has had that much already."] }
+  ["You pour {poured} L. The barrel has {@garden.barrel} left."] + @stirrings(places, "That's")
+}
+
+// Says whose cues are met, and not whether any of their seed is really there.
+fn Game.stirrings(self, places: [Place], subject: Str) -> List<Text> {
+  season = @garden.season()
+  cued = Species.all.filter_map(species => {
+    cued_places = places.filter(place => species.wakes_in(@garden.patch(place).conditions(season)))
+    if cued_places.is_empty() { none } else { "{species.name} ({whereabouts(cued_places)})" }
+  })
+
+  if cued.is_empty() { [] } else { wrapped("{subject} enough to wake {listed(cued)}.") }
+}
+
+fn Game.sift(edit self, place: Place) -> List<Text> {
+  sample = @garden.sift(place)
+  @notebook.note_sample(sample)
+  found = Species.all.filter_map(species => {
+    count = sample.seeds[Int(species)]
+    if count == 0 { none } else { "{count.with_commas()} {species.name}" }
+  })
+
+  if found.is_empty() { return ["You sift {place}, and find no seed."] }
+  wrapped("You sift {place}, count {listed(found)} seed, and put it all back.")
+}
+
+fn Game.wait(edit self, seasons: Count) -> List<Text> {
+  for _ in 0..seasons {
+    if @garden.is_over() { break }
+    @last_season = @garden.pass_season()
+    @notebook.note_season(@last_season)
+  }
+
+  @overview()
+}
+
+fn Game.draw(self, chart: Chart) -> List<Text> {
+  match chart {
+    :plants => @overview()
+    :water => maps.water(@garden)
+    :seed(species) => maps.seed(@notebook, species)
+  }
+}
+
+fn Game.overview(self) -> List<Text> {
+  var lines = maps.plants(@garden, @last_season, @notebook)
+  if @garden.is_over() { return lines }
+
+  lines.push("")
+  lines + @status() + @stirrings(all_places, "The ground is wet") + @thirst_warning()
+}
+
+fn Game.status(self) -> List<Text> {
+  date = "{@garden.season().name.upper_ascii()}, year {year_of(@garden.turn())} of {years}"
+  supplies = "Barrel: {@garden.barrel} of {barrel_liters} L. Sifts: {@garden.sifts_left}"
+  [
+    "{date}. {supplies}. Blossoms: {@garden.blossoms.with_commas()}.",
+    "{capitalized(@garden.outlook().name)} year. This season's rain: {@garden.rain()} L a patch.",
+  ]
+}
+
+fn Game.thirst_warning(self) -> List<Text> {
+  season = @garden.season()
+  thirsty = all_places.filter(place => @garden.patch(place).shortfall(season) > 0)
+  if thirsty.is_empty() { return [] }
+  liters = thirsty.sum(place => @garden.patch(place).shortfall(season))
+  ["Thirsty: {whereabouts(thirsty)}. 'water all' would take {liters} L."]
+}

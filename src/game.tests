@@ -1,0 +1,42 @@
+// Plays the lines on plot 1, and returns the reply to the last.
+fn after(lines: [Str]) -> Text {
+  var game = Game(1), reply = List<Text>()
+  for line in lines { reply = game.reply(line) }
+  reply.join("\n")
+}
+
+test "sowing, watering and sifting each say what they did" {
+  expect after(["sow poppy c3:d3 50"])
+    == "You sow 100 poppy seed in C3 and D3. The tin has 100 left."
+  expect after(["water c3 to 30"])
+    == "You pour 18 L. The barrel has 230 left.\nThat's enough to wake poppy (C3)."
+  expect after(["water c3 to 29"]) == "You pour 17 L. The barrel has 231 left."
+  expect after(["sow saguaro c3 9", "sift c3"])
+    .starts_with("You sift C3, count 8 poppy, 5 lupine, 6 datura, 3 hedgehog and 9 saguaro seed")
+}
+
+test "a refused order says why, and costs nothing" {
+  expect after(["water all 6"]) == "Nothing poured: that takes 288 L, and the barrel has 248."
+  expect after(["sow ghostflower a1 1"])
+    == "Nothing sown: that takes 1 ghostflower seed, and the tin has 0."
+  expect after(["sift a1", "sift a1", "sift a1", "sift a1"]).starts_with("There's no time")
+  expect after(["water all 6", "sow poppy all 5", "dance", "map"]) == after(["map"])
+}
+
+test "the status warns of thirst, and watering ends it" {
+  lines: List<Str> = ["sow poppy c3:d3 50", "water c3:d3 to 30", "wait 2"]
+  expect after(lines).ends_with("Thirsty: C3 and D3. 'water all' would take 30 L.")
+  expect after(lines + ["water all", "wait"]).contains("Blossoms: 40.")
+}
+
+test "the game ends with the thirtieth summer, however long the wait" {
+  var game = Game(1)
+  expect game.reply("wait 119").any(line => line.starts_with("SUMMER, year 30 of 30."))
+  expect not game.is_finished()
+  _ = game.reply(each("wait", "wait 1000000"))
+  expect game.is_finished()
+}
+
+test "sifting and looking change nothing that grows" {
+  expect after(["sift c3", "map poppy", "wait 40", "map water"]) == after(["wait 40", "map water"])
+}
