@@ -3,6 +3,7 @@ import ./calendar { year_of, years }
 import ./chance { Count }
 import ./garden { Dose, Garden, Refusal, barrel_liters }
 import ./maps
+import ./news
 import ./notebook { Notebook }
 import ./orders { Chart, Order }
 import ./patch { Story }
@@ -115,13 +116,17 @@ fn Game.sift(edit self, place: Place) -> List<Text> {
 }
 
 fn Game.wait(edit self, seasons: Count) -> List<Text> {
+  var lines = List<Text>()
   for _ in 0..seasons {
     if @garden.is_over() { break }
+    turn = @garden.turn()
     @last_season = @garden.pass_season()
     @notebook.note_season(@last_season)
+    lines += news.report(turn, @last_season)
   }
 
-  @overview()
+  lines.push("")
+  lines + @overview()
 }
 
 fn Game.draw(self, chart: Chart) -> List<Text> {

@@ -168,7 +168,8 @@ fn grow(
   var fates = List<Fate>()
   for edit stand in stands {
     water = drinks.of(stand.species.form)
-    lot = Lot { season: conditions.season, water, is_shaded: conditions.is_shaded }
+    is_robbed = stand.species.form == :shrub and drinks.cactus > 0
+    lot = Lot { season: conditions.season, water, is_shaded: conditions.is_shaded, is_robbed }
     fates.push(stand.live(lot, edit rng))
   }
 

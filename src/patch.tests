@@ -75,3 +75,10 @@ test "the shortfall is what it takes to save every plant that water can save" {
   expect patch.shortfall(:summer) == 12 + 12 - 10
   expect patch.pass(:winter, patch.shortfall(:winter)).fates.all(fate => fate.died == 0)
 }
+
+test "a shrub's death is blamed on a cactus only if one drank" {
+  sapling = Stand { species: :creosote, count: 1 }
+  var alone = patch_with([sapling]), beside = patch_with([sapling, grown(:saguaro)])
+  expect alone.pass(:autumn, 1).fates[0].cause == :thirst
+  expect beside.pass(:autumn, 24).fates[0].cause == :robbed
+}

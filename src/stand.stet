@@ -9,7 +9,7 @@ const seedling_frailty = 200
 
 pub data Stand { species: Species, count: Count, age: Count = 0 }
 
-pub type Death = heat | frost | no_shade | thirst | old_age
+pub type Death = heat | frost | no_shade | thirst | robbed | old_age
 
 // What one season did to a stand.
 pub data Fate {
@@ -21,7 +21,12 @@ pub data Fate {
 }
 
 // What a season gives a stand to live on.
-pub data Lot { season: Season, water: Liters, is_shaded: Bool }
+pub data Lot {
+  season: Season,
+  water: Liters,
+  is_shaded: Bool,
+  is_robbed: Bool = false,  // A cactus got to the water first.
+}
 
 pub fn Stand.is_grown(self) -> Bool { @age >= @species.matures_at }
 pub fn Stand.gives_shade(self) -> Bool { @species.form == :shrub and @is_grown() }
@@ -65,7 +70,7 @@ pub fn Stand.live(edit self, lot: Lot, edit rng: random.Rng) -> Fate {
   }
 
   // Plants that get all their water never die of thirst.
-  claim if lot.water >= @species.thirst { result.cause != :thirst }
+  claim if lot.water >= @species.thirst { result.cause != :thirst and result.cause != :robbed }
 
   doom = @doom(lot.season, lot.is_shaded)
   died = if doom is none {
@@ -77,7 +82,8 @@ pub fn Stand.live(edit self, lot: Lot, edit rng: random.Rng) -> Fate {
   has_water_to_bloom = 2 * lot.water >= @thirst()
   @count -= died
   @age += 1
-  fate = Fate { species: @species, died, cause: if died > 0 { doom else :thirst } else { none } }
+  cause: Death = doom else if lot.is_robbed { :robbed } else { :thirst }
+  fate = Fate { species: @species, died, cause: if died > 0 { cause } else { none } }
 
   if not (@is_grown() and lot.season == @species.blooms_in and has_water_to_bloom) { return fate }
   blooming = @count
