@@ -2,6 +2,7 @@
 import ./calendar { year_of, years }
 import ./chance { Count }
 import ./garden { Dose, Garden, Refusal, barrel_liters }
+import ./guide
 import ./maps
 import ./news
 import ./notebook { Notebook }
@@ -36,6 +37,8 @@ pub fn Game.opening(self) -> List<Text> {
   var lines: List<Text> = ["THE SLEEPING DESERT GARDEN, plot {@number}", ""]
   lines += wrapped(introduction)
   lines.push("")
+  lines += guide.help()
+  lines.push("")
   lines + @overview()
 }
 
@@ -58,6 +61,9 @@ fn Game.obey(edit self, order: Order) -> List<Text> {
     :sift(place) => @sift(place)
     :wait(seasons) => @wait(seasons)
     :map(chart) => @draw(chart)
+    :guide(some(species)) => guide.entry(species)
+    :guide(none) => guide.summary()
+    :help => guide.help()
     :quit => {
       @has_quit = true
       []

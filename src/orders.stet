@@ -15,6 +15,8 @@ pub type Order =
   | sift(Place)
   | wait(Amount)
   | map(Chart)
+  | guide(Species?)
+  | help
   | quit
 
 pub type Mistake =
@@ -48,6 +50,9 @@ pub fn parse(line: Str) -> Order? {
     "sift" => :sift(parse_place(only_word(rest, "sift C3")))
     "wait" => :wait(if rest.is_empty() { 1 } else { parse_amount(only_word(rest, "wait 4")) })
     "map" => :map(if rest.is_empty() { :plants } else { parse_chart(only_word(rest, "map poppy")) })
+    "guide" =>
+      :guide(if rest.is_empty() { none } else { parse_species(only_word(rest, "guide poppy")) })
+    "help" | "?" => :help
     "quit" => if rest.is_empty() { :quit } else { fail Mistake.usage("quit") }
     else => fail Mistake.unknown_order(verb)
   }

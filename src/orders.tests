@@ -16,6 +16,9 @@ test "each order" {
   expect parse("map") == :map(:plants)
   expect parse("map water") == :map(:water)
   expect parse("map lupine") == :map(:seed(:lupine))
+  expect parse("guide") == :guide(none)
+  expect parse("guide datura") == :guide(:datura)
+  expect parse("help") == :help
   expect parse("quit") == :quit
 }
 
@@ -52,6 +55,6 @@ test "an unknown word is shown without its control characters" {
 }
 
 test "no line crashes the parser" (verb: u8, rest: Text) {
-  verbs = ["", "sow", "sow poppy", "water", "sift", "wait", "map"]
+  verbs = ["", "sow", "sow poppy", "water", "sift", "wait", "map", "guide"]
   _ = parse("{verbs[Int(verb) % verbs.size]} {rest}") catch _ { none }
 }

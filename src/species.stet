@@ -51,6 +51,10 @@ pub data Cues {
   needs_drought: Bool = false,  // in the season before
 }
 
+pub fn Cues.suits(self, season: Season) -> Bool {
+  Int(@coolest) <= Int(season.warmth) <= Int(@warmest)
+}
+
 pub table Species.cues(self) -> Cues {
   :poppy       => Cues { coolest: :cold, warmest: :mild, soak: 30, needs_sun: true }
   :lupine      => Cues { coolest: :cold, warmest: :mild, soak: 40 }
@@ -72,7 +76,7 @@ pub fn Species.wakes_in(self, conditions: Conditions) -> Bool {
   claim result == is_cued(self, conditions)
 
   cues = @cues()
-  Int(cues.coolest) <= Int(conditions.season.warmth) <= Int(cues.warmest)
+  cues.suits(conditions.season)
     and conditions.soak >= cues.soak
     and not (cues.needs_sun and conditions.is_shaded)
     and not (cues.needs_drought and conditions.last_soak >= drought_liters)

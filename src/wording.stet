@@ -3,10 +3,10 @@ import unicode/wrapping
 import ./place { Place }
 
 // Gives "a", "a and b" or "a, b and c".
-pub fn listed(items: [Text]) -> Text {
+pub fn listed(items: [Text], conjunction: Str = "and") -> Text {
   if items.size < 2 { return items.join("") }
   last = items.size - 1
-  "{items[..last].join(", ")} and {items[last]}"
+  "{items[..last].join(", ")} {conjunction} {items[last]}"
 }
 
 // Names a few patches, and only counts more than that.
@@ -18,7 +18,8 @@ pub fn capitalized(word: Str) -> Text { word[..1].upper_ascii() + word[1..] }
 
 // Breaks a paragraph into lines that fit a terminal.
 pub fn wrapped(text: Str) -> List<Text> {
-  wrapping.at_spaces(text, 79.0, word => F64(word.char_count()))
+  wrapping.at_spaces(text.replace("\n", " "), 79.0, word => F64(word.char_count()))
 }
 
 expect [listed([]), listed(["a"]), listed(["a", "b", "c"])] == ["", "a", "a, b and c"]
+expect wrapped("one\ntwo") == ["one two"]
