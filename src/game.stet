@@ -1,6 +1,8 @@
 // One game, as a conversation: a line comes in, and lines go out.
 import ./calendar { year_of, years }
 import ./chance { Count }
+import ./closeup
+import ./ending
 import ./garden { Dose, Garden, Refusal, barrel_liters }
 import ./guide
 import ./maps
@@ -42,9 +44,7 @@ pub fn Game.opening(self) -> List<Text> {
   lines + @overview()
 }
 
-pub fn Game.closing(self) -> List<Text> {
-  ["You leave plot {@number} after {@garden.blossoms.with_commas()} blossoms."]
-}
+pub fn Game.closing(self) -> List<Text> { ending.summary(@number, @garden) }
 
 pub fn Game.reply(edit self, line: Str) -> List<Text> {
   require not @is_finished()
@@ -59,6 +59,7 @@ fn Game.obey(edit self, order: Order) -> List<Text> {
     :sow(species, places, count) => @sow(species, places, count)
     :water(places, dose) => @water(places, dose)
     :sift(place) => @sift(place)
+    :look(place) => closeup.describe(@garden, @notebook, place)
     :wait(seasons) => @wait(seasons)
     :map(chart) => @draw(chart)
     :guide(some(species)) => guide.entry(species)

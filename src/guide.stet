@@ -13,6 +13,7 @@ pub fn help() -> List<Text> {
     water C3 10        pour 10 liters on each patch named
     water all          give thirsty plants just what they lack
     sift C3            count the seed in a patch, up to {sifts_a_season} times a season
+    look C3            see how a patch and its plants are doing
     wait               let the season pass (or 'wait 4' for a year)
     map                show the plot ('map water' and 'map poppy' show more)
     guide              list what wakes each species ('guide poppy' tells all)

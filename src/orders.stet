@@ -13,6 +13,7 @@ pub type Order =
   | sow(Species, List<Place>, Amount)
   | water(List<Place>, Dose)
   | sift(Place)
+  | look(Place)
   | wait(Amount)
   | map(Chart)
   | guide(Species?)
@@ -48,6 +49,7 @@ pub fn parse(line: Str) -> Order? {
     "sow" => parse_sow(rest)
     "water" => parse_water(rest)
     "sift" => :sift(parse_place(only_word(rest, "sift C3")))
+    "look" => :look(parse_place(only_word(rest, "look C3")))
     "wait" => :wait(if rest.is_empty() { 1 } else { parse_amount(only_word(rest, "wait 4")) })
     "map" => :map(if rest.is_empty() { :plants } else { parse_chart(only_word(rest, "map poppy")) })
     "guide" =>

@@ -11,6 +11,7 @@ test "each order" {
   expect parse("water c3 to 30") == :water([c3], :up_to(30))
   expect parse("water all") == :water(all_places, :as_needed)
   expect parse("sift c3") == :sift(c3)
+  expect parse("look c3") == :look(c3)
   expect parse("wait") == :wait(1)
   expect parse("wait 4") == :wait(4)
   expect parse("map") == :map(:plants)
@@ -55,6 +56,6 @@ test "an unknown word is shown without its control characters" {
 }
 
 test "no line crashes the parser" (verb: u8, rest: Text) {
-  verbs = ["", "sow", "sow poppy", "water", "sift", "wait", "map", "guide"]
+  verbs = ["", "sow", "sow poppy", "water", "sift", "look", "wait", "map", "guide"]
   _ = parse("{verbs[Int(verb) % verbs.size]} {rest}") catch _ { none }
 }
