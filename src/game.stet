@@ -20,6 +20,8 @@ const introduction = """
   and the garden will wake up only to die.
   """
 
+const nowhere = "There's no such patch just now."
+
 pub type Game {
   number: u32,
   garden: Garden,
@@ -56,8 +58,8 @@ pub fn Game.reply(edit self, line: Str) -> List<Text> {
 
 fn Game.obey(edit self, order: Order) -> List<Text> {
   match order {
-    :sow(species, places, count) => @sow(species, places, count)
-    :water(places, dose) => @water(places, dose)
+    :sow(species, areas, count) => @sow(species, orders.places_in(areas, @garden), count)
+    :water(areas, dose) => @water(orders.places_in(areas, @garden), dose)
     :sift(place) => @sift(place)
     :look(place) => closeup.describe(@garden, @notebook, place)
     :wait(seasons) => @wait(seasons)
@@ -83,6 +85,7 @@ fn excuse(refusal: Refusal) -> Text {
 }
 
 fn Game.sow(edit self, species: Species, places: [Place], count: Count) -> List<Text> {
+  if places.is_empty() { return [nowhere] }
   @garden.sow(species, places, count)
   @notebook.note_sowing(species, places, count)
   sown = "{count * places.size} {species.name} seed in {whereabouts(places)}"
@@ -90,6 +93,7 @@ fn Game.sow(edit self, species: Species, places: [Place], count: Count) -> List<
 }
 
 fn Game.water(edit self, places: [Place], dose: Dose) -> List<Text> {
+  if places.is_empty() { return [nowhere] }
   poured = @garden.water(places, dose)
   if poured == 0 and dose == :as_needed {
     return ["Nothing there is thirsty. To wake seed, give an amount: water C3 to 30"]

@@ -19,6 +19,7 @@ test "a refused order says why, and costs nothing" {
   expect after(["water all 6"]) == "Nothing poured: that takes 288 L, and the barrel has 248."
   expect after(["sow ghostflower a1 1"])
     == "Nothing sown: that takes 1 ghostflower seed, and the tin has 0."
+  expect after([each("sow saguaro shade 7", "water lupine")]) == "There's no such patch just now."
   expect after(["sift a1", "sift a1", "sift a1", "sift a1"]).starts_with("There's no time")
   expect after(["water all 6", "sow poppy all 5", "dance", "map"]) == after(["map"])
 }

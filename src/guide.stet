@@ -19,7 +19,8 @@ pub fn help() -> List<Text> {
     guide              list what wakes each species ('guide poppy' tells all)
     quit               give up the garden. Games aren't saved.
 
-    Sow or water several patches at once with 'A1 C3', 'A1:C3' or 'all'.
+    In place of C3, sow and water also take 'A1 C3', 'A1:C3', 'all', 'shade', or a
+    species for the patches where it's growing, as in 'water creosote'.
     Each season, its rain falls first. Add to it if you dare, and then wait.
     Every blossom scores, and {percent_gathered}% of all new seed goes to your tin.
     """

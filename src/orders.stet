@@ -1,6 +1,6 @@
 // Reads a line that the player typed.
 import printf
-import ./garden { Dose }
+import ./garden { Dose, Garden }
 import ./place { Column, Place, Row, all_places }
 import ./species { Species }
 
@@ -9,9 +9,12 @@ pub type Amount = Int where 1 <= it <= 1_000_000
 
 pub type Chart = plants | water | seed(Species)
 
+// A way to name patches. The last two depend on what's growing when the order is given.
+pub type Area = block(List<Place>) | shade | growing(Species)
+
 pub type Order =
-  | sow(Species, List<Place>, Amount)
-  | water(List<Place>, Dose)
+  | sow(Species, List<Area>, Amount)
+  | water(List<Area>, Dose)
   | sift(Place)
   | look(Place)
   | wait(Amount)
@@ -68,7 +71,7 @@ fn only_word(words: [Str], example: Str) -> Str {
 fn parse_sow(words: [Str]) -> Order {
   if words.size < 3 { fail Mistake.usage("sow poppy C3 40") }
   last = words.size - 1
-  :sow(parse_species(words[0]), parse_places(words[1..last]), parse_amount(words[last]))
+  :sow(parse_species(words[0]), parse_areas(words[1..last]), parse_amount(words[last]))
 }
 
 fn parse_water(words: [Str]) -> Order {
@@ -83,33 +86,38 @@ fn parse_water(words: [Str]) -> Order {
     else => fail usage
   }
 
-  :water(parse_places(words[..end]), dose)
+  :water(parse_areas(words[..end]), dose)
 }
 
 fn parse_chart(word: Str) -> Chart {
   if word == "water" { :water } else { :seed(parse_species(word)) }
 }
 
-// The start of a name will do, since no two begin with the same letter.
-fn parse_species(word: Str) -> Species {
-  Species.all.first_where(species => species.name.starts_with(word))
-    else fail Mistake.bad_species(word)
+// Three letters of a name will do. One would make a mistyped patch, such as B, into a species.
+fn find_species(word: Str) -> Species? {
+  if word.size < 3 {
+    none
+  } else {
+    Species.all.first_where(species => species.name.starts_with(word))
+  }
 }
+
+fn parse_species(word: Str) -> Species { find_species(word) else fail Mistake.bad_species(word) }
 
 fn parse_amount(word: Str) -> Amount {
   number = word.to_int() else fail Mistake.bad_amount(word)
   Amount.of(number) else fail Mistake.bad_amount(word)
 }
 
-// A patch that's named twice counts once.
-fn parse_places(words: [Str]) -> List<Place> {
-  var named = Set<Place>()
-  for word in words { named.extend(parse_block(word)) }
-  all_places.filter(place => named.has(place))
+fn parse_areas(words: [Str]) -> List<Area> { words.map(word => parse_area(word)) }
+
+fn parse_area(word: Str) -> Area {
+  if word == "all" { return :block(all_places) }
+  if word == "shade" { return :shade }
+  if find_species(word) is some(species) { :growing(species) } else { :block(parse_block(word)) }
 }
 
 fn parse_block(word: Str) -> List<Place> {
-  if word == "all" { return all_places }
   (first, second) = word.cut(':')
   (a, b) = (parse_place(first), parse_place(second else first))
   all_places.filter(
@@ -127,4 +135,13 @@ fn parse_place(word: Str) -> Place {
   }
 
   fail Mistake.bad_place(word)
+}
+
+// A patch that's named twice counts once.
+pub fn places_in(areas: [Area], garden: Garden) -> List<Place> {
+  all_places.filter(place => areas.any(area => match area {
+    :block(places) => places.has(place)
+    :shade => garden.patch(place).is_shaded()
+    :growing(species) => garden.patch(place).stands.any(stand => stand.species == species)
+  }))
 }

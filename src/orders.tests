@@ -1,15 +1,16 @@
 const c3 = Place { column: 2, row: 2 }
+const just_c3: List<Area> = [:block([c3])]
 
-fn places_in(line: Str) -> Text {
-  some(:water(places, _)) = parse(line) else panic("not a watering")
-  places.map(place => "{place}").join(" ")
+fn watered(line: Str, garden: Garden = Garden(1)) -> Text {
+  some(:water(areas, _)) = parse(line) else panic("not a watering")
+  places_in(areas, garden).map(place => "{place}").join(" ")
 }
 
 test "each order" {
-  expect parse("sow poppy c3 40") == :sow(:poppy, [c3], 40)
-  expect parse("water c3 10") == :water([c3], :exactly(10))
-  expect parse("water c3 to 30") == :water([c3], :up_to(30))
-  expect parse("water all") == :water(all_places, :as_needed)
+  expect parse("sow poppy c3 40") == :sow(:poppy, just_c3, 40)
+  expect parse("water c3 10") == :water(just_c3, :exactly(10))
+  expect parse("water c3 to 30") == :water(just_c3, :up_to(30))
+  expect parse("water all") == :water([:block(all_places)], :as_needed)
   expect parse("sift c3") == :sift(c3)
   expect parse("look c3") == :look(c3)
   expect parse("wait") == :wait(1)
@@ -24,17 +25,34 @@ test "each order" {
 }
 
 test "case, spacing and shortened names don't matter" {
-  expect parse("  SOW\tSag  C3, 7 ") == :sow(:saguaro, [c3], 7)
+  expect parse("  SOW\tSag  C3, 7 ") == :sow(:saguaro, just_c3, 7)
   expect parse(each("", "  ", ",")) is none
 }
 
 test "a block runs between any two corners, and overlaps count once" {
-  expect places_in("water b2:c3") == "B2 C2 B3 C3"
-  expect places_in("water c2:b3 b2,h6 5") == "B2 C2 B3 C3 H6"
+  expect watered("water b2:c3") == "B2 C2 B3 C3"
+  expect watered("water c2:b3 b2,h6 5") == "B2 C2 B3 C3 H6"
+}
+
+test "patches can be named by what grows in them" {
+  var garden = Garden(1)
+  garden.sow(:brittlebush, [c3], 40)
+  _ = garden.water([c3], :up_to(35))
+  _ = garden.pass_season()
+  expect watered("water brittlebush a1", garden) == "A1 C3"
+  expect watered("water shade", garden) == ""
+  for _ in 0..4 {
+    _ = garden.water([c3], :as_needed)
+    _ = garden.pass_season()
+  }
+
+  expect watered("water shade", garden) == "C3"
 }
 
 test "a patch has to be on the plot" {
-  expect parse("water {each("i1", "a0", "a7", "a11", "a", "a1:", "a1:b2:c3")}") fails :bad_place(_)
+  expect parse(
+    "water {each("i1", "a0", "a7", "a11", "a", "b", "a1:", "a1:b2:c3")}"
+  ) fails :bad_place(_)
   expect parse("sift {each("all", "a1:a2", "é")}") fails :bad_place(_)
 }
 
