@@ -106,12 +106,14 @@ fn Game.water(edit self, places: [Place], dose: Dose) -> List<Text> {
 // Says whose cues are met, and not whether any of their seed is really there.
 fn Game.stirrings(self, places: [Place], subject: Str) -> List<Text> {
   season = @garden.season()
-  cued = Species.all.filter_map(species => {
-    cued_places = places.filter(place => species.wakes_in(@garden.patch(place).conditions(season)))
-    if cued_places.is_empty() { none } else { "{species.name} ({whereabouts(cued_places)})" }
-  })
+  var names_by_places = Map<List<Place>, List<Text>>()
+  for species in Species.all {
+    cued = places.filter(place => species.wakes_in(@garden.patch(place).conditions(season)))
+    if not cued.is_empty() { names_by_places.get_or_insert(cued, []).push(species.name) }
+  }
 
-  if cued.is_empty() { [] } else { wrapped("{subject} enough to wake {listed(cued)}.") }
+  groups = names_by_places.map((cued, names) => "{listed(names)} in {whereabouts(cued)}")
+  if groups.is_empty() { [] } else { wrapped("{subject} enough to wake any {groups.join("; ")}.") }
 }
 
 fn Game.sift(edit self, place: Place) -> List<Text> {

@@ -9,10 +9,16 @@ test "sowing, watering and sifting each say what they did" {
   expect after(["sow poppy c3:d3 50"])
     == "You sow 100 poppy seed in C3 and D3. The tin has 100 left."
   expect after(["water c3 to 30"])
-    == "You pour 18 L. The barrel has 230 left.\nThat's enough to wake poppy (C3)."
+    == "You pour 18 L. The barrel has 230 left.\nThat's enough to wake any poppy in C3."
   expect after(["water c3 to 29"]) == "You pour 17 L. The barrel has 231 left."
   expect after(["sow saguaro c3 9", "sift c3"])
     .starts_with("You sift C3, count 8 poppy, 5 lupine, 6 datura, 3 hedgehog and 9 saguaro seed")
+}
+
+test "species that a soak could wake in the same patches are listed together" {
+  expect after(["water c3 to 35", "water d3 to 30", "map"])
+    .replace("\n", " ")
+    .ends_with("wake any poppy in C3 and D3; brittlebush and hedgehog in C3.")
 }
 
 test "a refused order says why, and costs nothing" {
