@@ -2,7 +2,7 @@
 import random
 import ./calendar { Season, Turn, season_of, seasons_a_game }
 import ./chance { Count, share_of }
-import ./patch { Patch, Story }
+import ./patch { Patch, Story, has_mature }
 import ./place { Place, all_places, patch_count }
 import ./species { Liters, Species }
 import ./weather { Outlook, Weather }
@@ -154,6 +154,12 @@ pub fn Garden.pass_season(edit self) -> List<Story> {
   require not @is_over()
   claim @seasons_passed == old @seasons_passed + 1
 
+  // A species gains no seed, in the soil or the tin, unless some of its plants are mature.
+  claim every species: Species {
+    @seed_ever(species) == (old self).seed_ever(species)
+      or any patch in old @patches { has_mature(patch.stands, species) }
+  }
+
   season = @season()
   var stories = List<Story>()
   for edit patch in @patches { stories.push(patch.pass_season(season, edit @rng)) }
@@ -171,9 +177,18 @@ pub fn Garden.pass_season(edit self) -> List<Story> {
   stories
 }
 
+// All the seed of a species that there has ever been.
+spec fn Garden.seed_ever(self, species: Species) -> Int {
+  @in_tin(species) + @patches.sum(patch => patch.bank(species).arrived)
+}
+
 // The gardener gathers a little. Half of the rest falls where it grew, and two gusts each blow a
 // quarter to a patch beside it.
 fn Garden.scatter(edit self, species: Species, seeds: Count, from: Place) {
+  claim every kind: Species {
+    @seed_ever(kind) == (old self).seed_ever(kind) + if kind == species { seeds } else { 0 }
+  }
+
   gathered = share_of(seeds, percent_gathered, edit @rng)
   gust = (seeds - gathered) / 4
   @tin[Int(species)] += gathered

@@ -1,19 +1,19 @@
 import ./stand { Fate }
 
 // All the seed of a species that there has ever been.
-fn Garden.seed_ever(self, species: Species) -> Int {
+fn Garden.seed_so_far(self, species: Species) -> Int {
   @in_tin(species) + @patches.sum(patch => patch.bank(species).arrived)
 }
 
 test "a garden left alone gains just the seed that its plants set" {
   var garden = Garden(each(1, 2, 3))
-  var expected = Species.all.map(species => garden.seed_ever(species))
+  var expected = Species.all.map(species => garden.seed_so_far(species))
   while not garden.is_over() {
     for story in garden.pass_season() {
       for fate in story.fates { expected[Int(fate.species)] += fate.seeds }
     }
 
-    expect Species.all.map(species => garden.seed_ever(species)) == expected
+    expect Species.all.map(species => garden.seed_so_far(species)) == expected
   }
 
   expect garden.seasons_passed == 30 * 4

@@ -129,13 +129,19 @@ pub fn Patch.shortfall(self, season: Season) -> Liters {
 // The standing plants drink and grow, and then seed wakes in the room that's left. New seed is
 // only reported, since the wind may take it to another patch.
 pub fn Patch.pass_season(edit self, season: Season, edit rng: random.Rng) -> Story {
-  claim every at, bank in @banks {
-    bank.arrived == (old @banks)[at].arrived
-      and (bank.sprouted == (old @banks)[at].sprouted
-        or is_cued(bank.species, (old self).conditions(season)))
+  claim every species: Species {
+    woke_fairly((old self).bank(species), @bank(species), (old self).conditions(season))
   }
 
   claim every fate in result.fates { fate.seeds == 0 or has_mature(old @stands, fate.species) }
+
+  // Every new plant took a seed from the soil.
+  claim every stand in @stands { stand.age > 0 or came_from(stand, old @banks, @banks) }
+
+  // Without shade, the only young cactuses left are those that have just come up.
+  claim (old self).is_shaded() or every stand in @stands {
+    stand.species.form != :cactus or stand.age == 0 or stand.age > stand.species.matures_at
+  }
 
   conditions = @conditions(season)
   supply = @stored + @soak
@@ -148,6 +154,14 @@ pub fn Patch.pass_season(edit self, season: Season, edit rng: random.Rng) -> Sto
   @last_soak = @soak
   @soak = 0
   Story { fates, sproutings }
+}
+
+// Whether no seed arrived, and either none woke, or its cues were met and at most half did.
+spec fn woke_fairly(before: SeedBank, after: SeedBank, conditions: Conditions) -> Bool {
+  count = after.sprouted - before.sprouted
+  after.species == before.species
+    and after.arrived == before.arrived
+    and (count == 0 or (is_cued(before.species, conditions) and 0 < 2 * count <= before.buried + 1))
 }
 
 // Whether some of the species will be mature by the end of this season.
@@ -164,6 +178,10 @@ fn grow(
   edit rng: random.Rng,
 ) -> List<Fate> {
   claim every fate in result { fate.seeds == 0 or has_mature(old stands, fate.species) }
+  claim every stand in stands { stand.age > 0 }
+  claim conditions.is_shaded or every stand in stands {
+    stand.species.form != :cactus or stand.age > stand.species.matures_at
+  }
 
   var fates = List<Fate>()
   for edit stand in stands {
@@ -191,8 +209,23 @@ fn sprout(
   conditions: Conditions,
   edit rng: random.Rng,
 ) -> List<Sprouting> {
+  proved require banks.size == Species.all.size
+  proved require every at, bank in banks { Int(bank.species) == at }
+  claim banks.size == (old banks).size
+  claim every at, bank in banks { woke_fairly((old banks)[at], bank, conditions) }
+  claim every stand in stands {
+    (old stands).has(stand) or came_from(stand, old banks, banks)
+  }
+
   var sproutings = List<Sprouting>()
   for at in reverse 0..banks.size {
+    invariant banks.size == (old banks).size
+    invariant every i in 0..at { banks[i] == (old banks)[i] }
+    invariant every i, bank in banks { woke_fairly((old banks)[i], bank, conditions) }
+    invariant every stand in stands {
+      (old stands).has(stand) or came_from(stand, old banks, banks)
+    }
+
     species = banks[at].species
     room = room_left(stands, species)
     if room == 0 or not species.wakes_in(conditions) { continue }
@@ -202,4 +235,13 @@ fn sprout(
   }
 
   sproutings
+}
+
+// Whether the stand is new, and no bigger than the seed that has left its bank.
+spec fn came_from(stand: Stand, before: [SeedBank], after: [SeedBank]) -> Bool {
+  at = Int(stand.species)
+  stand.age == 0
+    and at < before.size
+    and at < after.size
+    and stand.count <= after[at].sprouted - before[at].sprouted
 }
