@@ -1,3 +1,4 @@
+import ./species { Form }
 import ./stand { Fate }
 
 // All the seed of a species that there has ever been.
@@ -95,5 +96,65 @@ test "there's time for three samples a season" {
     for place in all_places[..3] { _ = garden.sift(place) }
     expect garden.sift(all_places[3]) fails :no_more_sifting
     _ = garden.pass_season()
+  }
+}
+
+// Two neighboring patches, so that the moves often meet.
+type Spot = Int where 0 <= it <= 1
+type Splash = Int where 0 <= it <= 70
+type Pinch = Int where 0 <= it <= 40
+type Move = sow(Species, Spot, Pinch) | soak(Spot, Splash) | sift(Spot) | wait | tend_and_wait
+
+// Passes a season, and checks it against what the gardener could see before it.
+fn check_season(edit garden: Garden) {
+  before = copy garden
+  stories = garden.pass_season()
+  for place in all_places[..2] {
+    (was, now, story) = (before.patch(place), garden.patch(place), stories[place.index()])
+    for species in Species.all {
+      reported = story.sproutings.filter(each => each.species == species).sum(each => each.count)
+      expect now.bank(species).sprouted - was.bank(species).sprouted == reported
+    }
+
+    for (form, room) in [(Form.flower, 20), (Form.shrub, 1), (Form.cactus, 1)] {
+      expect now.stands.filter(stand => stand.species.form == form).sum(stand => stand.count)
+        <= room
+    }
+
+    if was.shortfall(before.season()) == 0 {
+      expect story.fates.all(fate => fate.cause != :thirst and fate.cause != :robbed)
+    }
+  }
+
+  fates = stories.flat_map(story => story.fates)
+  expect garden.blossoms - before.blossoms == fates.sum(fate => fate.blossoms)
+  for species in Species.all {
+    crop = fates.filter(fate => fate.species == species).sum(fate => fate.seeds)
+    expect garden.seed_so_far(species) - before.seed_so_far(species) == crop
+  }
+}
+
+fn make_move(edit garden: Garden, move: Move) {
+  match move {
+    :sow(species, spot, count) => garden.sow(species, [all_places[spot]], count)
+    :soak(spot, liters) => _ = garden.water([all_places[spot]], :up_to(liters))
+    :sift(spot) => {
+      banks = Species.all.map(species => garden.patch(all_places[spot]).bank(species))
+      sample = garden.sift(all_places[spot])
+      expect sample.seeds == banks.map(bank => bank.buried)
+    }
+    :wait => check_season(edit garden)
+    :tend_and_wait => {
+      _ = garden.water(all_places[..2], :as_needed)
+      check_season(edit garden)
+    }
+  }
+}
+
+test "whatever the gardener does, the reports match the soil" (number: u32, moves: List<Move>) {
+  var garden = Garden(number)
+  for move in moves {
+    if garden.is_over() { break }
+    make_move(edit garden, move) catch _ {}  // A refusal is a fair answer.
   }
 }
