@@ -13,3 +13,24 @@
 5. A young cactus can't live without a shrub's shade, and a grown one drinks before the shrub does.
 6. I can't pour water or sow seed that I don't have, and an order that's refused costs me nothing.
 7. The game lasts thirty years, and careful watering beats both neglect and careless watering.
+
+## Other rules
+The numbers for each species are in src/species.stet, and the game's `guide` prints them.
+- A year runs from autumn to summer. Its outlook (dry, ordinary or wet) is true, but each season's
+  rain varies widely around it. Nothing that the player does changes the weather.
+- Rock takes in 70% of the rain, sand 100% and the wash 130%. Poured water all soaks in.
+- The barrel starts half full, gains 4 L for each liter of rain on a patch, and spills past 400 L.
+- In a season, plants drink, grow and bloom; then seed wakes; then some perishes; then new seed
+  falls. Seedlings need nothing in the season that wakes them.
+- Only this season's rain and watering wake seed. Water that's left over is stored, less what dries
+  away, and only feeds plants.
+- Seed sleeps on, cues or not, where its own species stands or its form has no room. Seedlings past
+  the room die unreported, and rarer species get the room first.
+- Flowers in one patch drink only as much as the thirstiest species, however many there are. A young
+  cactus drinks nothing.
+- Plants die in proportion to the water that they lack. Flowers and young shrubs all die on half
+  rations, while grown shrubs and cactuses seldom do. Nothing blooms on less than half its water.
+- Of new seed, a tenth goes to the tin. Half of the rest stays put, and half blows next door.
+- An order for several patches is carried out in all of them or in none.
+- `wait 4` doesn't stop for thirsty plants.
+- Quitting, or the end of the input, gives the score so far. Only a finished game reveals the soil.
