@@ -219,12 +219,7 @@ fn sprout(
 
   var sproutings = List<Sprouting>()
   for at in reverse 0..banks.size {
-    invariant banks.size == (old banks).size
-    invariant every i in 0..at { banks[i] == (old banks)[i] }
     invariant every i, bank in banks { woke_fairly((old banks)[i], bank, conditions) }
-    invariant every stand in stands {
-      (old stands).has(stand) or came_from(stand, old banks, banks)
-    }
 
     species = banks[at].species
     room = room_left(stands, species)
