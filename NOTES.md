@@ -6,7 +6,7 @@
 - Does sifting use up the seed that it finds? Here it counts the whole patch and puts it all back.
 
 ## Rules that must always hold
-1. A seed sprouts only when its species' cues are met, and a patch never wakes all of its seed at once.
+1. A seed sprouts only when its species' cues are met, and then only about half, at most.
 2. Each seed leaves the soil exactly once. None sprouts twice, and none vanishes uncounted.
 3. Only plants that reach maturity add new seed.
 4. A sample tells me what is really in that patch, and takes nothing from it.

@@ -164,6 +164,13 @@ pub fn Garden.pass_season(edit self) -> List<Story> {
   var stories = List<Story>()
   for edit patch in @patches { stories.push(patch.pass_season(season, edit @rng)) }
 
+  // Only a mature plant has a crop to scatter.
+  prove every at, story in stories {
+    every fate in story.fates {
+      fate.seeds == 0 or has_mature((old @patches)[at].stands, fate.species)
+    }
+  }
+
   // New seed falls last, so that none of it sprouts in the season that made it.
   for place in all_places {
     for fate in stories[place.index()].fates {

@@ -67,6 +67,9 @@ pub fn Patch.is_shaded(self) -> Bool {
 }
 
 pub fn Patch.conditions(self, season: Season) -> Conditions {
+  claim result.season == season and result.is_shaded == @is_shaded()
+  claim result.soak == @soak and result.last_soak == @last_soak
+
   Conditions { season, soak: @soak, last_soak: @last_soak, is_shaded: @is_shaded() }
 }
 
@@ -133,6 +136,7 @@ pub fn Patch.pass_season(edit self, season: Season, edit rng: random.Rng) -> Sto
     woke_fairly((old self).bank(species), @bank(species), (old self).conditions(season))
   }
 
+  claim @last_soak == old @soak and @soak == 0
   claim every fate in result.fates { fate.seeds == 0 or has_mature(old @stands, fate.species) }
 
   // Every new plant took a seed from the soil.

@@ -82,3 +82,13 @@ test "a shrub's death is blamed on a cactus only if one drank" {
   expect alone.pass(:autumn, 1).fates[0].cause == :thirst
   expect beside.pass(:autumn, 24).fates[0].cause == :robbed
 }
+
+test "a patch remembers a dry autumn, so a winter flood wakes its ghostflower" {
+  for (autumn_liters, seedlings) in [(14, 20), (15, 0)] {
+    var patch = Patch(:sand)
+    _ = patch.pass(:autumn, autumn_liters)
+    patch.bury(:ghostflower, 50)
+    _ = patch.pass(:winter, 60)
+    expect patch.stands.sum(stand => stand.count) == seedlings
+  }
+}
