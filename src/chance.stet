@@ -6,10 +6,15 @@ pub type Percent = Int where 0 <= it <= 100
 // Returns that share of the count. A fraction is rounded up or down by lot, so that a lone seed or
 // plant has its fair chance.
 pub fn share_of(count: Count, share: Percent, edit rng: random.Rng) -> Count {
-  claim count * share - 100 < result * 100 < count * share + 100
+  claim is_share(result, count, share)
   claim result <= count
 
   (count * share + rng.below(100)) / 100
+}
+
+// Whether the part is that percentage of the whole, rounded up or down.
+pub spec fn is_share(part: Int, whole: Int, percent: Int) -> Bool {
+  whole * percent - 100 < part * 100 < whole * percent + 100
 }
 
 test "a lone seed has its fair chance" {

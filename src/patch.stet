@@ -1,7 +1,7 @@
 // One square meter of the plot: its water, its plants and its buried seed.
 import random
 import ./calendar { Season }
-import ./chance { Count, Percent }
+import ./chance { Count, Percent, is_share }
 import ./seed_bank { SeedBank }
 import ./species { Conditions, Form, Liters, Species, is_cued }
 import ./stand { Fate, Lot, Stand }
@@ -136,6 +136,7 @@ pub fn Patch.pass_season(edit self, season: Season, edit rng: random.Rng) -> Sto
     woke_fairly((old self).bank(species), @bank(species), (old self).conditions(season))
   }
 
+  claim every species: Species { perished_fairly((old self).bank(species), @bank(species)) }
   claim @last_soak == old @soak and @soak == 0
   claim every fate in result.fates { fate.seeds == 0 or has_mature(old @stands, fate.species) }
 
@@ -166,6 +167,13 @@ spec fn woke_fairly(before: SeedBank, after: SeedBank, conditions: Conditions) -
   after.species == before.species
     and after.arrived == before.arrived
     and (count == 0 or (is_cued(before.species, conditions) and 0 < 2 * count <= before.buried + 1))
+}
+
+// Whether ants and rot took their share of the seed that slept on, and no more than one in twenty.
+spec fn perished_fairly(before: SeedBank, after: SeedBank) -> Bool {
+  asleep = before.buried - (after.sprouted - before.sprouted)
+  count = after.perished - before.perished
+  is_share(count, asleep, before.species.perishes) and 0 <= 20 * count < asleep + 20
 }
 
 // Whether some of the species will be mature by the end of this season.
@@ -217,6 +225,7 @@ fn sprout(
   proved require every at, bank in banks { Int(bank.species) == at }
   claim banks.size == (old banks).size
   claim every at, bank in banks { woke_fairly((old banks)[at], bank, conditions) }
+  claim every at, bank in banks { bank.perished == (old banks)[at].perished }
   claim every stand in stands {
     (old stands).has(stand) or came_from(stand, old banks, banks)
   }

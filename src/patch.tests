@@ -92,3 +92,13 @@ test "a patch remembers a dry autumn, so a winter flood wakes its ghostflower" {
     expect patch.stands.sum(stand => stand.count) == seedlings
   }
 }
+
+test "ants and rot take one share of the seed that sleeps on, however wet the patch" {
+  var patch = Patch(:sand)
+  patch.bury(:saguaro, 2000)
+  patch.bury(:lupine, 1000)
+  liters = each(0, 40, 101, 400)
+  _ = patch.pass(:autumn, liters)
+  expect patch.bank(:saguaro).perished == 100
+  expect patch.bank(:lupine).perished == if liters == 0 { 20 } else { 14 }
+}

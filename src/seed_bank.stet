@@ -1,6 +1,6 @@
 // The buried seed of one species in one patch, with an account of all that came and went.
 import random
-import ./chance { Count, share_of }
+import ./chance { Count, is_share, share_of }
 import ./species { Conditions, Species, is_cued }
 
 pub type SeedBank {
@@ -42,7 +42,10 @@ pub fn SeedBank.wake(edit self, conditions: Conditions, edit rng: random.Rng) ->
 // Gives ants and rot their share for one season.
 pub fn SeedBank.decay(edit self, edit rng: random.Rng) {
   claim @species == old @species and @arrived == old @arrived and @sprouted == old @sprouted
-  claim @buried <= old @buried
+  claim is_share(old @buried - @buried, old @buried, @species.perishes)
+
+  // Whatever the species, it's never more than one seed in twenty, rounded up.
+  claim 0 <= 20 * (old @buried - @buried) < old @buried + 20
 
   count = share_of(@buried, @species.perishes, edit rng)
   @buried -= count
