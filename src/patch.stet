@@ -37,6 +37,18 @@ pub type Patch {
 }
   claim @banks.size == Species.all.size
   claim every at, bank in @banks { Int(bank.species) == at }
+  claim are_well_spaced(@stands)
+
+// Whether every stand has plants, no species has two stands, and no form is over its room.
+spec fn are_well_spaced(stands: [Stand]) -> Bool {
+  (every stand in stands { stand.count > 0 })
+    and (every species: Species { stands.count(stand => stand.species == species) <= 1 })
+    and (every form: Form { plants_of(stands, form) <= room_for(form) })
+}
+
+spec fn plants_of(stands: [Stand], form: Form) -> Int {
+  stands.sum(stand => if stand.species.form == form { stand.count } else { 0 })
+}
 
 // How many seeds of a species came up. It's reported, even as 0, whenever they were free to.
 pub data Sprouting { species: Species, count: Count }
@@ -140,8 +152,10 @@ pub fn Patch.pass_season(edit self, season: Season, edit rng: random.Rng) -> Sto
   claim @last_soak == old @soak and @soak == 0
   claim every fate in result.fates { fate.seeds == 0 or has_mature(old @stands, fate.species) }
 
-  // Every new plant took a seed from the soil.
-  claim every stand in @stands { stand.age > 0 or came_from(stand, old @banks, @banks) }
+  // Every plant either stood here already, or took a seed from the soil.
+  claim every stand in @stands {
+    grew_from(stand, old @stands) or came_from(stand, old @banks, @banks)
+  }
 
   // Without shade, the only young cactuses left are those that have just come up.
   claim (old self).is_shaded() or every stand in @stands {
@@ -189,14 +203,18 @@ fn grow(
   drinks: Shares,
   edit rng: random.Rng,
 ) -> List<Fate> {
+  proved require are_well_spaced(stands)
+  claim are_well_spaced(stands)
   claim every fate in result { fate.seeds == 0 or has_mature(old stands, fate.species) }
-  claim every stand in stands { stand.age > 0 }
+  claim every stand in stands { grew_from(stand, old stands) }
   claim conditions.is_shaded or every stand in stands {
     stand.species.form != :cactus or stand.age > stand.species.matures_at
   }
 
   var fates = List<Fate>()
   for edit stand in stands {
+    invariant every form: Form { plants_of(stands, form) <= room_for(form) }
+
     water = drinks.of(stand.species.form)
     is_robbed = stand.species.form == :shrub and drinks.cactus > 0
     lot = Lot { season: conditions.season, water, is_shaded: conditions.is_shaded, is_robbed }
@@ -209,6 +227,13 @@ fn grow(
 
 // Seed also sleeps on where its own species is standing, so a species has one stand at most.
 fn room_left(stands: [Stand], species: Species) -> Count {
+  claim result
+    == if any stand in stands { stand.species == species } {
+      0
+    } else {
+      room_for(species.form) - plants_of(stands, species.form)
+    }
+
   if stands.any(stand => stand.species == species) { return 0 }
   room_for(species.form)
     - stands.filter(stand => stand.species.form == species.form).sum(stand => stand.count)
@@ -223,6 +248,8 @@ fn sprout(
 ) -> List<Sprouting> {
   proved require banks.size == Species.all.size
   proved require every at, bank in banks { Int(bank.species) == at }
+  proved require are_well_spaced(stands)
+  claim are_well_spaced(stands)
   claim banks.size == (old banks).size
   claim every at, bank in banks { woke_fairly((old banks)[at], bank, conditions) }
   claim every at, bank in banks { bank.perished == (old banks)[at].perished }
@@ -243,6 +270,13 @@ fn sprout(
   }
 
   sproutings
+}
+
+// Whether the stand was there before, and is one season older and no bigger.
+spec fn grew_from(stand: Stand, before: [Stand]) -> Bool {
+  any was in before {
+    was.species == stand.species and stand.age == was.age + 1 and stand.count <= was.count
+  }
 }
 
 // Whether the stand is new, and no bigger than the seed that has left its bank.
