@@ -148,6 +148,10 @@ pub fn Patch.pass_season(edit self, season: Season, edit rng: random.Rng) -> Sto
     woke_fairly((old self).bank(species), @bank(species), (old self).conditions(season))
   }
 
+  claim every species: Species {
+    woke_if_free((old self).bank(species), @bank(species), (old self).conditions(season), @stands)
+  }
+
   claim every species: Species { perished_fairly((old self).bank(species), @bank(species)) }
   claim @last_soak == old @soak and @soak == 0
   claim every fate in result.fates { fate.seeds == 0 or has_mature(old @stands, fate.species) }
@@ -181,6 +185,20 @@ spec fn woke_fairly(before: SeedBank, after: SeedBank, conditions: Conditions) -
   after.species == before.species
     and after.arrived == before.arrived
     and (count == 0 or (is_cued(before.species, conditions) and 0 < 2 * count <= before.buried + 1))
+}
+
+// Whether seed that had its cues woke in its species' share, unless these stands left it no room.
+spec fn woke_if_free(before: SeedBank, after: SeedBank, now: Conditions, stands: [Stand]) -> Bool {
+  species = before.species
+  count = after.sprouted - before.sprouted
+  not is_cued(species, now)
+    or is_share(count, before.buried, species.wakes)
+    or (count == 0 and is_crowded_out(species, stands))
+}
+
+spec fn is_crowded_out(species: Species, stands: [Stand]) -> Bool {
+  plants_of(stands, species.form) >= room_for(species.form)
+    or any stand in stands { stand.species == species }
 }
 
 // Whether ants and rot took their share of the seed that slept on, and no more than one in twenty.
@@ -252,6 +270,7 @@ fn sprout(
   claim are_well_spaced(stands)
   claim banks.size == (old banks).size
   claim every at, bank in banks { woke_fairly((old banks)[at], bank, conditions) }
+  claim every at, bank in banks { woke_if_free((old banks)[at], bank, conditions, stands) }
   claim every at, bank in banks { bank.perished == (old banks)[at].perished }
   claim every stand in stands {
     (old stands).has(stand) or came_from(stand, old banks, banks)
@@ -260,6 +279,10 @@ fn sprout(
   var sproutings = List<Sprouting>()
   for at in reverse 0..banks.size {
     invariant every i, bank in banks { woke_fairly((old banks)[i], bank, conditions) }
+    invariant every i in 0..at { banks[i] == (old banks)[i] }
+    invariant every i in at..banks.size {
+      woke_if_free((old banks)[i], banks[i], conditions, stands)
+    }
 
     species = banks[at].species
     room = room_left(stands, species)

@@ -25,6 +25,7 @@ pub fn SeedBank.bury(edit self, count: Count) {
 // Returns how many seeds sprouted.
 pub fn SeedBank.wake(edit self, conditions: Conditions, edit rng: random.Rng) -> Count {
   claim if result > 0 { is_cued(@species, conditions) }
+  claim if is_cued(@species, conditions) { is_share(result, old @buried, @species.wakes) }
   claim if is_cued(@species, conditions) and old @buried >= 7 { result > 0 }
 
   // However tempting the season, half of the seed sleeps on. The odd one may go either way.
