@@ -2,9 +2,10 @@
 import random
 import ./calendar { Season, Turn, season_of, seasons_a_game }
 import ./chance { Count, share_of }
-import ./patch { Patch, Story, has_mature }
+import ./patch { Patch, Story, are_fair_crops, has_mature }
 import ./place { Place, all_places, patch_count }
 import ./species { Liters, Species }
+import ./stand { Fate }
 import ./weather { Outlook, Weather }
 import ./wild
 
@@ -143,6 +144,8 @@ pub fn Garden.sift(edit self, place: Place) -> Sample {
 
 // The rain comes first, so that the player can see it before choosing whether to add to it.
 fn Garden.start_season(edit self) {
+  claim every species: Species { @seed_ever(species) == (old self).seed_ever(species) }
+
   rain = @rain()
   for edit patch in @patches { patch.catch_rain(rain) }
   @barrel = min(@barrel + rain * roof_square_meters, barrel_liters)
@@ -160,6 +163,16 @@ pub fn Garden.pass_season(edit self) -> List<Story> {
       or any patch in old @patches { has_mature(patch.stands, species) }
   }
 
+  // The seed and the score grow by just what those plants bore.
+  claim result.size == patch_count
+    and every at, story in result { are_fair_crops((old @patches)[at].stands, story.fates) }
+
+  claim every species: Species {
+    @seed_ever(species) == (old self).seed_ever(species) + crop_in(result, species)
+  }
+
+  claim @blossoms == old @blossoms + blossoms_in(result)
+
   season = @season()
   var stories = List<Story>()
   for edit patch in @patches { stories.push(patch.pass_season(season, edit @rng)) }
@@ -171,17 +184,55 @@ pub fn Garden.pass_season(edit self) -> List<Story> {
     }
   }
 
-  // New seed falls last, so that none of it sprouts in the season that made it.
-  for place in all_places {
-    for fate in stories[place.index()].fates {
-      @blossoms += fate.blossoms
-      if fate.seeds > 0 { @scatter(fate.species, fate.seeds, place) }
-    }
+  prove every species: Species { @seed_ever(species) == (old self).seed_ever(species) }
+  prove every species: Species {
+    crop_in(stories, species) == 0
+      or any patch in old @patches { has_mature(patch.stands, species) }
   }
 
+  // New seed falls last, so that none of it sprouts in the season that made it.
+  @harvest(stories)
   @seasons_passed += 1
   if not @is_over() { @start_season() }
   stories
+}
+
+// Scores each patch's blossoms, and scatters its new seed.
+fn Garden.harvest(edit self, stories: [Story]) {
+  claim @blossoms == old @blossoms + blossoms_in(stories)
+  claim every species: Species {
+    @seed_ever(species) == (old self).seed_ever(species) + crop_in(stories, species)
+  }
+
+  for at, story in stories {
+    invariant every species: Species {
+      @seed_ever(species) == (old self).seed_ever(species) + crop_in(stories[..at], species)
+    }
+
+    for done, fate in story.fates {
+      invariant every species: Species {
+        @seed_ever(species)
+          == (old self).seed_ever(species)
+            + crop_in(stories[..at], species)
+            + crop_of(story.fates[..done], species)
+      }
+
+      @blossoms += fate.blossoms
+      if fate.seeds > 0 { @scatter(fate.species, fate.seeds, all_places[at]) }
+    }
+  }
+}
+
+spec fn crop_of(fates: [Fate], species: Species) -> Int {
+  fates.sum(fate => if fate.species == species { fate.seeds } else { 0 })
+}
+
+spec fn crop_in(stories: [Story], species: Species) -> Int {
+  stories.sum(story => crop_of(story.fates, species))
+}
+
+spec fn blossoms_in(stories: [Story]) -> Int {
+  stories.sum(story => story.fates.sum(fate => fate.blossoms))
 }
 
 // All the seed of a species that there has ever been.

@@ -1,5 +1,4 @@
 import ./species { Form }
-import ./stand { Fate }
 
 // All the seed of a species that there has ever been.
 fn Garden.seed_so_far(self, species: Species) -> Int {

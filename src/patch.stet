@@ -4,7 +4,7 @@ import ./calendar { Season }
 import ./chance { Count, Percent, is_share }
 import ./seed_bank { SeedBank }
 import ./species { Conditions, Form, Liters, Species, is_cued }
-import ./stand { Fate, Lot, Stand }
+import ./stand { Fate, Lot, Stand, is_fair_crop }
 
 // `catches` is the percentage of the rain that soaks in. Runoff from the rocks ends up in the wash.
 pub table Ground | catches: Count {
@@ -155,6 +155,7 @@ pub fn Patch.pass_season(edit self, season: Season, edit rng: random.Rng) -> Sto
   claim every species: Species { perished_fairly((old self).bank(species), @bank(species)) }
   claim @last_soak == old @soak and @soak == 0
   claim every fate in result.fates { fate.seeds == 0 or has_mature(old @stands, fate.species) }
+  claim are_fair_crops(old @stands, result.fates)
 
   // Every plant either stood here already, or took a seed from the soil.
   claim every stand in @stands {
@@ -215,6 +216,11 @@ pub spec fn has_mature(stands: [Stand], species: Species) -> Bool {
   }
 }
 
+// Whether each stand has one fate, with a crop that its plants could bear.
+pub spec fn are_fair_crops(stands: [Stand], fates: [Fate]) -> Bool {
+  fates.size == stands.size and every at, fate in fates { is_fair_crop(stands[at], fate) }
+}
+
 fn grow(
   edit stands: List<Stand>,
   conditions: Conditions,
@@ -224,6 +230,7 @@ fn grow(
   proved require are_well_spaced(stands)
   claim are_well_spaced(stands)
   claim every fate in result { fate.seeds == 0 or has_mature(old stands, fate.species) }
+  claim are_fair_crops(old stands, result)
   claim every stand in stands { grew_from(stand, old stands) }
   claim conditions.is_shaded or every stand in stands {
     stand.species.form != :cactus or stand.age > stand.species.matures_at

@@ -65,6 +65,7 @@ pub fn Stand.live(edit self, lot: Lot, edit rng: random.Rng) -> Fate {
     @age >= @species.matures_at and result.died < old @count
   }
 
+  claim is_fair_crop(old self, result)
   claim if @species.form == :cactus and old @age < @species.matures_at and not lot.is_shaded {
     @count == 0 and result.seeds == 0
   }
@@ -89,4 +90,18 @@ pub fn Stand.live(edit self, lot: Lot, edit rng: random.Rng) -> Fate {
   blooming = @count
   if @species.form == :flower { @count = 0 }
   Fate { ..fate, blossoms: blooming * @species.blossoms, seeds: blooming * @species.seeds }
+}
+
+// Whether the stand bore nothing, or it's mature and each plant that lived bore its species' crop.
+pub spec fn is_fair_crop(was: Stand, fate: Fate) -> Bool {
+  species = was.species
+  living = was.count - fate.died
+  fate.species == species
+    and if fate.seeds == 0 and fate.blossoms == 0 {
+      living >= 0
+    } else {
+      was.age + 1 >= species.matures_at
+        and fate.seeds == living * species.seeds
+        and fate.blossoms == living * species.blossoms
+    }
 }
