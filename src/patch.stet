@@ -4,7 +4,7 @@ import ./calendar { Season }
 import ./chance { Count, Percent, is_share }
 import ./seed_bank { SeedBank }
 import ./species { Conditions, Form, Liters, Species, is_cued }
-import ./stand { Fate, Lot, Stand, is_fair_crop }
+import ./stand { Fate, Lot, Stand, is_doomed, is_fair_crop, lived_on, need_of }
 
 // `catches` is the percentage of the rain that soaks in. Runoff from the rocks ends up in the wash.
 pub table Ground | catches: Count {
@@ -99,17 +99,19 @@ fn Shares.of(self, form: Form) -> Liters {
 }
 
 // Plants of one form root at one depth, so what's enough for the thirstiest is enough for them all.
-fn thirsts_of(stands: [Stand]) -> Shares {
-  Shares {
-    cactus: thirst_of(stands, :cactus),
-    shrub: thirst_of(stands, :shrub),
-    flower: thirst_of(stands, :flower),
-  }
-}
-
 fn thirst_of(stands: [Stand], form: Form) -> Liters {
+  claim every stand in stands { stand.species.form != form or need_of(stand) <= result }
+  claim if plants_of(stands, form) <= 1 and every stand in stands { stand.count > 0 } {
+    result == need_in(stands, form)
+  }
+
   var most: Liters = 0
-  for stand in stands {
+  for at, stand in stands {
+    invariant if every each in stands { each.count > 0 } {
+      (plants_of(stands[..at], form) > 0 or most == 0)
+        and (plants_of(stands[..at], form) > 1 or most == need_in(stands[..at], form))
+    }
+
     if stand.species.form == form { most = max(most, stand.thirst()) }
   }
 
@@ -136,9 +138,46 @@ fn Patch.viable_stands(self, season: Season) -> List<Stand> {
   @stands.filter(stand => stand.doom(season, is_shaded) is none)
 }
 
+fn Patch.thirsts(self, season: Season) -> Shares {
+  claim result.cactus == @drunk_by(:cactus, season) and result.shrub == @drunk_by(:shrub, season)
+  claim every stand in @stands {
+    is_doomed(stand, season, @is_shaded()) or need_of(stand) <= result.of(stand.species.form)
+  }
+
+  viable = @viable_stands(season)
+  prove viable == @stands.filter(stand => not is_doomed(stand, season, @is_shaded()))
+  prove every stand in viable { stand.count > 0 }
+  prove plants_of(viable, :cactus) <= 1
+  prove plants_of(viable, :shrub) <= 1
+  Shares {
+    cactus: thirst_of(viable, :cactus),
+    shrub: thirst_of(viable, :shrub),
+    flower: thirst_of(viable, :flower),
+  }
+}
+
+// A cactus drinks first, and then a shrub.
+spec fn Patch.water_left_for(self, form: Form, season: Season) -> Int {
+  taken = match form {
+    :cactus => 0
+    :shrub => @drunk_by(:cactus, season)
+    :flower => @drunk_by(:cactus, season) + @drunk_by(:shrub, season)
+  }
+
+  max(@stored + @soak - taken, 0)
+}
+
+spec fn Patch.drunk_by(self, form: Form, season: Season) -> Int {
+  need_in(@stands.filter(stand => not is_doomed(stand, season, @is_shaded())), form)
+}
+
+spec fn need_in(stands: [Stand], form: Form) -> Int {
+  stands.sum(stand => if stand.species.form == form { need_of(stand) } else { 0 })
+}
+
 // How much more water it would take for no plant here to go thirsty in this season.
 pub fn Patch.shortfall(self, season: Season) -> Liters {
-  max(thirsts_of(@viable_stands(season)).total() - @stored - @soak, 0)
+  max(@thirsts(season).total() - @stored - @soak, 0)
 }
 
 // The standing plants drink and grow, and then seed wakes in the room that's left. New seed is
@@ -157,10 +196,28 @@ pub fn Patch.pass_season(edit self, season: Season, edit rng: random.Rng) -> Sto
   claim every fate in result.fates { fate.seeds == 0 or has_mature(old @stands, fate.species) }
   claim are_fair_crops(old @stands, result.fates)
 
+  // Each plant lives or dies on the water that's left when those before it have drunk.
+  claim every at, stand in old @stands {
+    lived_on(
+      stand,
+      result.fates[at],
+      season,
+      (old self).is_shaded(),
+      (old self).water_left_for(stand.species.form, season),
+    )
+  }
+
+  // Making up the shortfall saves every plant that water can save.
+  claim (old self).shortfall(season) > 0 or every at, stand in old @stands {
+    result.fates[at].died == 0 or is_doomed(stand, season, (old self).is_shaded())
+  }
+
   // Every plant either stood here already, or took a seed from the soil.
   claim every stand in @stands {
     grew_from(stand, old @stands) or came_from(stand, old @banks, @banks)
   }
+
+  claim every at, stand in old @stands { still_stands(stand, result.fates[at], @stands) }
 
   // Without shade, the only young cactuses left are those that have just come up.
   claim (old self).is_shaded() or every stand in @stands {
@@ -169,7 +226,7 @@ pub fn Patch.pass_season(edit self, season: Season, edit rng: random.Rng) -> Sto
 
   conditions = @conditions(season)
   supply = @stored + @soak
-  drinks = share_water(supply, thirsts_of(@viable_stands(season)))
+  drinks = share_water(supply, @thirsts(season))
   fates = grow(edit @stands, conditions, drinks, edit rng)
   sproutings = sprout(edit @banks, edit @stands, conditions, edit rng)
   for edit bank in @banks { bank.decay(edit rng) }
@@ -231,7 +288,18 @@ fn grow(
   claim are_well_spaced(stands)
   claim every fate in result { fate.seeds == 0 or has_mature(old stands, fate.species) }
   claim are_fair_crops(old stands, result)
+  claim every at, stand in old stands {
+    lived_on(
+      stand,
+      result[at],
+      conditions.season,
+      conditions.is_shaded,
+      drinks.of(stand.species.form),
+    )
+  }
+
   claim every stand in stands { grew_from(stand, old stands) }
+  claim every at, stand in old stands { still_stands(stand, result[at], stands) }
   claim conditions.is_shaded or every stand in stands {
     stand.species.form != :cactus or stand.age > stand.species.matures_at
   }
@@ -279,6 +347,7 @@ fn sprout(
   claim every at, bank in banks { woke_fairly((old banks)[at], bank, conditions) }
   claim every at, bank in banks { woke_if_free((old banks)[at], bank, conditions, stands) }
   claim every at, bank in banks { bank.perished == (old banks)[at].perished }
+  claim every stand in old stands { stands.has(stand) }
   claim every stand in stands {
     (old stands).has(stand) or came_from(stand, old banks, banks)
   }
@@ -306,6 +375,13 @@ fn sprout(
 spec fn grew_from(stand: Stand, before: [Stand]) -> Bool {
   any was in before {
     was.species == stand.species and stand.age == was.age + 1 and stand.count <= was.count
+  }
+}
+
+// Whether those of its plants that didn't die or go to seed are still there.
+spec fn still_stands(was: Stand, fate: Fate, after: [Stand]) -> Bool {
+  fate.died == was.count or (was.species.form == :flower and fate.seeds > 0) or any stand in after {
+    stand.species == was.species and stand.count == was.count - fate.died
   }
 }
 

@@ -1,7 +1,7 @@
 // The plants of one species that came up together in one patch.
 import random
 import ./calendar { Season }
-import ./chance { Count, Percent, share_of }
+import ./chance { Count, Percent, is_share, share_of }
 import ./species { Liters, Species }
 
 // Until it matures, a plant has shallow roots, and is this frail whatever its species.
@@ -39,6 +39,8 @@ pub fn Stand.thirst(self) -> Liters {
 
 // Returns what will kill the whole stand in this season, however much water it gets.
 pub fn Stand.doom(self, season: Season, is_shaded: Bool) -> Death? {
+  claim (result is not none) == is_doomed(self, season, is_shaded)
+
   if @species.killed_by() == season {
     return if season.warmth == :cold { :frost } else { :heat }
   }
@@ -59,6 +61,7 @@ fn Stand.share_lost_to_thirst(self, water: Liters) -> Percent {
 pub fn Stand.live(edit self, lot: Lot, edit rng: random.Rng) -> Fate {
   claim @species == old @species and result.species == @species and @age == old @age + 1
   claim @count + result.died <= old @count
+  claim @count + result.died == old @count or (@species.form == :flower and result.seeds > 0)
 
   // Seed and blossoms come only from plants that lived to be mature.
   claim if result.seeds > 0 or result.blossoms > 0 {
@@ -66,6 +69,7 @@ pub fn Stand.live(edit self, lot: Lot, edit rng: random.Rng) -> Fate {
   }
 
   claim is_fair_crop(old self, result)
+  claim lived_on(old self, result, lot.season, lot.is_shaded, lot.water)
   claim if @species.form == :cactus and old @age < @species.matures_at and not lot.is_shaded {
     @count == 0 and result.seeds == 0
   }
@@ -104,4 +108,32 @@ pub spec fn is_fair_crop(was: Stand, fate: Fate) -> Bool {
         and fate.seeds == living * species.seeds
         and fate.blossoms == living * species.blossoms
     }
+}
+
+// Whether the stand died and bloomed as it should have, with that much water to draw on.
+pub spec fn lived_on(was: Stand, fate: Fate, season: Season, is_shaded: Bool, water: Int) -> Bool {
+  if is_doomed(was, season, is_shaded) { return fate.died == was.count and fate.blossoms == 0 }
+
+  species = was.species
+  need = need_of(was)
+  frailty = if was.age >= species.matures_at { species.frailty } else { seedling_frailty }
+  percent_lost = if water >= need { 0 } else { min((need - water) * frailty / need, 100) }
+  is_in_bloom = was.age + 1 >= species.matures_at and season == species.blooms_in
+  is_share(fate.died, was.count, percent_lost)
+    and (fate.blossoms > 0) == (is_in_bloom and 2 * water >= need and fate.died < was.count)
+}
+
+// Whether the season, the sun or old age will kill it.
+pub spec fn is_doomed(stand: Stand, season: Season, is_shaded: Bool) -> Bool {
+  stand.species.killed_by() == season
+    or (is_young_cactus(stand) and not is_shaded)
+    or (stand.species.lifespan() is some(lifespan) and stand.age >= lifespan)
+}
+
+pub spec fn need_of(stand: Stand) -> Int {
+  if is_young_cactus(stand) { 0 } else { stand.species.thirst }
+}
+
+spec fn is_young_cactus(stand: Stand) -> Bool {
+  stand.species.form == :cactus and stand.age < stand.species.matures_at
 }
