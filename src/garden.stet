@@ -2,7 +2,10 @@
 import random
 import ./calendar { Season, Turn, season_of, seasons_a_game }
 import ./chance { Count, share_of }
-import ./patch { Patch, Story, are_fair_crops, has_mature }
+import ./patch {
+  Patch, Story, has_mature, is_undisturbed, plants_are_accounted_for, plants_fared_fairly,
+  seed_left_fairly,
+}
 import ./place { Place, all_places, patch_count }
 import ./species { Liters, Species }
 import ./stand { Fate }
@@ -33,6 +36,22 @@ pub type Garden {
 }
   claim @barrel <= barrel_liters and @seasons_passed <= seasons_a_game
   claim @patches.size == patch_count and @tin.size == Species.all.size
+
+  // Nothing changes the weather.
+  claim every method { identical(@weather, old @weather) }
+
+  // Only the passing of a season wakes or loses seed, changes a plant or uses up time.
+  claim every method except [pass_season] {
+    @seasons_passed == old @seasons_passed
+      and every at, patch in @patches { is_undisturbed((old @patches)[at], patch) }
+  }
+
+  // Nothing else that the player does makes seed, water or blossoms, or loses any.
+  claim every pub method except [pass_season] {
+    @blossoms == old @blossoms
+      and @barrel + @total_soak() == old @barrel + (old self).total_soak()
+      and every species: Species { @seed_ever(species) == (old self).seed_ever(species) }
+  }
 
 // The same number always gives the same plot and the same weather.
 pub fn Garden.new(number: u32) -> Garden {
@@ -163,10 +182,12 @@ pub fn Garden.pass_season(edit self) -> List<Story> {
       or any patch in old @patches { has_mature(patch.stands, species) }
   }
 
-  // The seed and the score grow by just what those plants bore.
-  claim result.size == patch_count
-    and every at, story in result { are_fair_crops((old @patches)[at].stands, story.fates) }
+  // Every patch goes through this season, once.
+  claim result.size == patch_count and every at, story in result {
+    had_its_season((old @patches)[at], @patches[at], story, (old self).season())
+  }
 
+  // The seed and the score grow by just what the plants bore.
   claim every species: Species {
     @seed_ever(species) == (old self).seed_ever(species) + crop_in(result, species)
   }
@@ -190,11 +211,22 @@ pub fn Garden.pass_season(edit self) -> List<Story> {
       or any patch in old @patches { has_mature(patch.stands, species) }
   }
 
+  prove every at, story in stories {
+    had_its_season((old @patches)[at], @patches[at], story, season)
+  }
+
   // New seed falls last, so that none of it sprouts in the season that made it.
   @harvest(stories)
   @seasons_passed += 1
   if not @is_over() { @start_season() }
   stories
+}
+
+spec fn had_its_season(before: Patch, after: Patch, story: Story, season: Season) -> Bool {
+  seed_left_fairly(before, after, season)
+    and plants_fared_fairly(before, story.fates, season)
+    and plants_are_accounted_for(before, after, story.fates)
+    and after.last_soak == before.soak
 }
 
 // Scores each patch's blossoms, and scatters its new seed.

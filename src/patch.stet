@@ -38,6 +38,7 @@ pub type Patch {
   claim @banks.size == Species.all.size
   claim every at, bank in @banks { Int(bank.species) == at }
   claim are_well_spaced(@stands)
+  claim every method except [pass_season] { is_undisturbed(old self, self) }
 
 // Whether every stand has plants, no species has two stands, and no form is over its room.
 spec fn are_well_spaced(stands: [Stand]) -> Bool {
@@ -183,45 +184,16 @@ pub fn Patch.shortfall(self, season: Season) -> Liters {
 // The standing plants drink and grow, and then seed wakes in the room that's left. New seed is
 // only reported, since the wind may take it to another patch.
 pub fn Patch.pass_season(edit self, season: Season, edit rng: random.Rng) -> Story {
-  claim every species: Species {
-    woke_fairly((old self).bank(species), @bank(species), (old self).conditions(season))
-  }
-
-  claim every species: Species {
-    woke_if_free((old self).bank(species), @bank(species), (old self).conditions(season), @stands)
-  }
-
-  claim every species: Species { perished_fairly((old self).bank(species), @bank(species)) }
-  claim @last_soak == old @soak and @soak == 0
+  claim seed_left_fairly(old self, self, season)
+  claim plants_fared_fairly(old self, result.fates, season)
+  claim plants_are_accounted_for(old self, self, result.fates)
+  claim every species: Species { @bank(species).arrived == (old self).bank(species).arrived }
   claim every fate in result.fates { fate.seeds == 0 or has_mature(old @stands, fate.species) }
-  claim are_fair_crops(old @stands, result.fates)
-
-  // Each plant lives or dies on the water that's left when those before it have drunk.
-  claim every at, stand in old @stands {
-    lived_on(
-      stand,
-      result.fates[at],
-      season,
-      (old self).is_shaded(),
-      (old self).water_left_for(stand.species.form, season),
-    )
-  }
+  claim @last_soak == old @soak and @soak == 0
 
   // Making up the shortfall saves every plant that water can save.
   claim (old self).shortfall(season) > 0 or every at, stand in old @stands {
     result.fates[at].died == 0 or is_doomed(stand, season, (old self).is_shaded())
-  }
-
-  // Every plant either stood here already, or took a seed from the soil.
-  claim every stand in @stands {
-    grew_from(stand, old @stands) or came_from(stand, old @banks, @banks)
-  }
-
-  claim every at, stand in old @stands { still_stands(stand, result.fates[at], @stands) }
-
-  // Without shade, the only young cactuses left are those that have just come up.
-  claim (old self).is_shaded() or every stand in @stands {
-    stand.species.form != :cactus or stand.age == 0 or stand.age > stand.species.matures_at
   }
 
   conditions = @conditions(season)
@@ -237,11 +209,59 @@ pub fn Patch.pass_season(edit self, season: Season, edit rng: random.Rng) -> Sto
   Story { fates, sproutings }
 }
 
-// Whether no seed arrived, and either none woke, or its cues were met and at most half did.
+// Whether seed left the soil as it should in one season.
+pub spec fn seed_left_fairly(before: Patch, after: Patch, season: Season) -> Bool {
+  conditions = before.conditions(season)
+  every species: Species {
+    woke_fairly(before.bank(species), after.bank(species), conditions)
+      and woke_if_free(before.bank(species), after.bank(species), conditions, after.stands)
+      and perished_fairly(before.bank(species), after.bank(species))
+  }
+}
+
+// Whether each plant lived or died on the water that was left when those before it had drunk, and
+// bore no more than it could.
+pub spec fn plants_fared_fairly(before: Patch, fates: [Fate], season: Season) -> Bool {
+  are_fair_crops(before.stands, fates) and every at, stand in before.stands {
+    lived_on(
+      stand,
+      fates[at],
+      season,
+      before.is_shaded(),
+      before.water_left_for(stand.species.form, season),
+    )
+  }
+}
+
+// Whether every plant stood here already or took a seed from the soil, and none has gone missing.
+// Without shade, the only young cactuses left are those that have just come up.
+pub spec fn plants_are_accounted_for(before: Patch, after: Patch, fates: [Fate]) -> Bool {
+  fates.size == before.stands.size
+    and (every at, stand in before.stands { still_stands(stand, fates[at], after.stands) })
+    and (every stand in after.stands {
+      grew_from(stand, before.stands) or came_from(stand, before.banks, after.banks)
+    })
+    and (before.is_shaded() or every stand in after.stands {
+      stand.species.form != :cactus or stand.age == 0 or stand.age > stand.species.matures_at
+    })
+}
+
+// Whether its plants are the same, and no seed has left its soil. It may have gained seed or water.
+pub spec fn is_undisturbed(before: Patch, after: Patch) -> Bool {
+  after.stands == before.stands
+    and (after.ground, after.stored, after.last_soak)
+      == (before.ground, before.stored, before.last_soak)
+    and every species: Species {
+      after.bank(species).sprouted == before.bank(species).sprouted
+        and after.bank(species).perished == before.bank(species).perished
+        and after.bank(species).buried >= before.bank(species).buried
+    }
+}
+
+// Whether either no seed woke, or its cues were met and at most half did.
 spec fn woke_fairly(before: SeedBank, after: SeedBank, conditions: Conditions) -> Bool {
   count = after.sprouted - before.sprouted
   after.species == before.species
-    and after.arrived == before.arrived
     and (count == 0 or (is_cued(before.species, conditions) and 0 < 2 * count <= before.buried + 1))
 }
 
@@ -274,7 +294,7 @@ pub spec fn has_mature(stands: [Stand], species: Species) -> Bool {
 }
 
 // Whether each stand has one fate, with a crop that its plants could bear.
-pub spec fn are_fair_crops(stands: [Stand], fates: [Fate]) -> Bool {
+spec fn are_fair_crops(stands: [Stand], fates: [Fate]) -> Bool {
   fates.size == stands.size and every at, fate in fates { is_fair_crop(stands[at], fate) }
 }
 
@@ -346,7 +366,10 @@ fn sprout(
   claim banks.size == (old banks).size
   claim every at, bank in banks { woke_fairly((old banks)[at], bank, conditions) }
   claim every at, bank in banks { woke_if_free((old banks)[at], bank, conditions, stands) }
-  claim every at, bank in banks { bank.perished == (old banks)[at].perished }
+  claim every at, bank in banks {
+    bank.arrived == (old banks)[at].arrived and bank.perished == (old banks)[at].perished
+  }
+
   claim every stand in old stands { stands.has(stand) }
   claim every stand in stands {
     (old stands).has(stand) or came_from(stand, old banks, banks)
