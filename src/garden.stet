@@ -91,6 +91,8 @@ pub type Refusal =
   | no_more_sifting
 
 fn Garden.liters_for(self, place: Place, dose: Dose) -> Liters {
+  claim result == @due(place, dose)
+
   match dose {
     :exactly(liters) => liters
     :up_to(soak) => max(soak - @patch(place).soak, 0)
@@ -98,17 +100,45 @@ fn Garden.liters_for(self, place: Place, dose: Dose) -> Liters {
   }
 }
 
+// What a dose comes to in one patch.
+spec fn Garden.due(self, place: Place, dose: Dose) -> Int {
+  patch = @patch(place)
+  match dose {
+    :exactly(liters) => liters
+    :up_to(soak) => max(soak, patch.soak) - patch.soak
+    :as_needed => if @is_over() { 0 } else { patch.shortfall(@season()) }
+  }
+}
+
 // Waters all of the places or none of them, and returns how much that took.
 pub fn Garden.water(edit self, places: [Place], dose: Dose) -> Liters {
+  claim fails == (places.sum(place => (old self).due(place, dose)) > old @barrel)
   claim if fails { identical(self, old self) }
   claim if succeeds {
     @barrel == old @barrel - result and @total_soak() == (old self).total_soak() + result
   }
 
+  // It goes to the patches that were named, and no others.
+  claim if succeeds {
+    every place: Place {
+      @patch(place).soak
+        == (old self).patch(place).soak + places.count_of(place) * (old self).due(place, dose)
+    }
+  }
+
   amounts: List<Liters> = places.map(place => @liters_for(place, dose))
   needed = amounts.sum()
   if needed > @barrel { fail Refusal.too_little_water(needed, @barrel) }
-  for at, place in places { @patches[place.index()].pour(amounts[at]) }
+  for at, place in places {
+    invariant @total_soak() == (old self).total_soak() + amounts[..at].sum()
+    invariant every each: Place {
+      @patch(each).soak
+        == (old self).patch(each).soak + places[..at].count_of(each) * (old self).due(each, dose)
+    }
+
+    @patches[place.index()].pour(amounts[at])
+  }
+
   @barrel -= needed
   needed
 }
@@ -126,6 +156,17 @@ pub fn Garden.sow(edit self, species: Species, places: [Place], count: Count) {
   }
 
   claim every kind: Species { @seed_in_stock(kind) == (old self).seed_in_stock(kind) }
+
+  // It goes to the patches that were named, and no others.
+  claim if succeeds {
+    every place: Place {
+      every kind: Species {
+        @patch(place).bank(kind).buried
+          == (old self).patch(place).bank(kind).buried
+            + if kind == species { places.count_of(place) * count } else { 0 }
+      }
+    }
+  }
 
   needed = count * places.size
   if needed > @in_tin(species) {
@@ -163,6 +204,12 @@ pub fn Garden.sift(edit self, place: Place) -> Sample {
 
 // The rain comes first, so that the player can see it before choosing whether to add to it.
 fn Garden.start_season(edit self) {
+  require not @is_over()
+  claim @barrel == min(old @barrel + @rain() * roof_square_meters, barrel_liters)
+  claim every at, patch in @patches {
+    patch.soak == (old @patches)[at].soak + @rain() * patch.ground.catches / 100
+  }
+
   claim every species: Species { @seed_ever(species) == (old self).seed_ever(species) }
 
   rain = @rain()
@@ -194,6 +241,11 @@ pub fn Garden.pass_season(edit self) -> List<Story> {
 
   claim @blossoms == old @blossoms + blossoms_in(result)
 
+  // The next season starts with its own rain, and with no water from anywhere else.
+  claim @is_over()
+    or (@barrel == min(old @barrel + @rain() * roof_square_meters, barrel_liters)
+      and every patch in @patches { patch.soak == @rain() * patch.ground.catches / 100 })
+
   season = @season()
   var stories = List<Story>()
   for edit patch in @patches { stories.push(patch.pass_season(season, edit @rng)) }
@@ -215,6 +267,8 @@ pub fn Garden.pass_season(edit self) -> List<Story> {
     had_its_season((old @patches)[at], @patches[at], story, season)
   }
 
+  prove every patch in @patches { patch.soak == 0 }
+
   // New seed falls last, so that none of it sprouts in the season that made it.
   @harvest(stories)
   @seasons_passed += 1
@@ -231,6 +285,8 @@ spec fn had_its_season(before: Patch, after: Patch, story: Story, season: Season
 
 // Scores each patch's blossoms, and scatters its new seed.
 fn Garden.harvest(edit self, stories: [Story]) {
+  claim @barrel == old @barrel
+    and every at, patch in @patches { patch.soak == (old @patches)[at].soak }
   claim @blossoms == old @blossoms + blossoms_in(stories)
   claim every species: Species {
     @seed_ever(species) == (old self).seed_ever(species) + crop_in(stories, species)
@@ -275,6 +331,8 @@ spec fn Garden.seed_ever(self, species: Species) -> Int {
 // The gardener gathers a little. Half of the rest falls where it grew, and two gusts each blow a
 // quarter to a patch beside it.
 fn Garden.scatter(edit self, species: Species, seeds: Count, from: Place) {
+  claim @barrel == old @barrel
+    and every at, patch in @patches { patch.soak == (old @patches)[at].soak }
   claim every kind: Species {
     @seed_ever(kind) == (old self).seed_ever(kind) + if kind == species { seeds } else { 0 }
   }
