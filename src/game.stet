@@ -11,6 +11,7 @@ import ./notebook { Notebook }
 import ./orders { Chart, Order }
 import ./patch { Story }
 import ./place { Place, all_places, patch_count }
+import ./sifting
 import ./species { Species }
 import ./wording { capitalized, listed, whereabouts, wrapped }
 
@@ -50,6 +51,9 @@ pub fn Game.closing(self) -> List<Text> { ending.summary(@number, @garden) }
 
 pub fn Game.reply(edit self, line: Str) -> List<Text> {
   require not @is_finished()
+  claim if orders.parse(line) returns some(:sift(place)) and old @garden.sifts_left > 0 {
+    result == sifting.report(place, sifting.finds_in((old @garden).patch(place).buried()))
+  }
 
   order = orders.parse(line) catch mistake { return [mistake.message()] }
   some(given) = order else return []
@@ -117,15 +121,14 @@ fn Game.stirrings(self, places: [Place], subject: Str) -> List<Text> {
 }
 
 fn Game.sift(edit self, place: Place) -> List<Text> {
+  claim fails == (old @garden.sifts_left == 0)
+  claim if succeeds {
+    result == sifting.report(place, sifting.finds_in((old @garden).patch(place).buried()))
+  }
+
   sample = @garden.sift(place)
   @notebook.note_sample(sample)
-  found = Species.all.filter_map(species => {
-    count = sample.seeds[Int(species)]
-    if count == 0 { none } else { "{count.with_commas()} {species.name}" }
-  })
-
-  if found.is_empty() { return ["You sift {place}, and find no seed."] }
-  wrapped("You sift {place}, count {listed(found)} seed, and put it all back.")
+  sifting.report(sample.place, sifting.finds_in(sample.seeds))
 }
 
 fn Game.wait(edit self, seasons: Count) -> List<Text> {

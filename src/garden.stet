@@ -199,7 +199,7 @@ pub fn Garden.sift(edit self, place: Place) -> Sample {
 
   if @sifts_left == 0 { fail Refusal.no_more_sifting }
   @sifts_left -= 1
-  Sample { place, seeds: Species.all.map(species => @patch(place).bank(species).buried) }
+  Sample { place, seeds: @patch(place).buried() }
 }
 
 // The rain comes first, so that the player can see it before choosing whether to add to it.

@@ -67,6 +67,14 @@ pub fn Patch.bank(self, species: Species) -> SeedBank {
   @banks[Int(species)]
 }
 
+// How much seed of each species it holds, in the order of `Species.all`.
+pub fn Patch.buried(self) -> List<Count> {
+  claim result.size == Species.all.size
+  claim every species: Species { result[Int(species)] == @bank(species).buried }
+
+  @banks.map(bank => bank.buried)
+}
+
 pub fn Patch.bury(edit self, species: Species, count: Count) { @banks[Int(species)].bury(count) }
 pub fn Patch.catch_rain(edit self, rain: Liters) { @soak += rain * @ground.catches / 100 }
 pub fn Patch.pour(edit self, liters: Liters) { @soak += liters }
