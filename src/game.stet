@@ -36,7 +36,11 @@ pub fn Game.new(number: u32) -> Game {
   Game { number, garden: Garden(number), notebook: Notebook(), last_season }
 }
 
-pub fn Game.is_finished(self) -> Bool { @has_quit or @garden.is_over() }
+pub fn Game.is_finished(self) -> Bool {
+  claim result == (@has_quit or @garden.seasons_passed == 30 * 4)
+
+  @has_quit or @garden.is_over()
+}
 
 pub fn Game.opening(self) -> List<Text> {
   var lines: List<Text> = ["THE SLEEPING DESERT GARDEN, plot {@number}", ""]
@@ -51,6 +55,13 @@ pub fn Game.closing(self) -> List<Text> { ending.summary(@number, @garden) }
 
 pub fn Game.reply(edit self, line: Str) -> List<Text> {
   require not @is_finished()
+
+  // A line that's blank, isn't understood or is refused costs nothing.
+  claim if not (orders.parse(line) returns some(_)) or Game.obey failed _ {
+    identical(self, old self)
+  }
+
+  claim if orders.parse(line) returns some(order) { took_its_time(order, old self, self) }
   claim if orders.parse(line) returns some(:sift(place)) and old @garden.sifts_left > 0 {
     result == sifting.report(place, sifting.finds_in((old @garden).patch(place).buried()))
   }
@@ -60,7 +71,20 @@ pub fn Game.reply(edit self, line: Str) -> List<Text> {
   @obey(given) catch refusal { wrapped(excuse(refusal)) }
 }
 
+// Whether time passed only as the order asked, up to the thirtieth year, and only `quit` quit.
+spec fn took_its_time(order: Order, before: Game, after: Game) -> Bool {
+  asked = if order is :wait(seasons) { seasons } else { 0 }
+  after.garden.seasons_passed == min(before.garden.seasons_passed + asked, 30 * 4)
+    and after.has_quit == (before.has_quit or order is :quit)
+}
+
 fn Game.obey(edit self, order: Order) -> List<Text> {
+  claim if fails { identical(self, old self) }
+  claim took_its_time(order, old self, self)
+
+  // Looking and reading are free.
+  claim if order is :look(_) | :map(_) | :guide(_) | :help { identical(self, old self) }
+
   match order {
     :sow(species, areas, count) => @sow(species, orders.places_in(areas, @garden), count)
     :water(areas, dose) => @water(orders.places_in(areas, @garden), dose)
@@ -132,6 +156,8 @@ fn Game.sift(edit self, place: Place) -> List<Text> {
 }
 
 fn Game.wait(edit self, seasons: Count) -> List<Text> {
+  claim @garden.seasons_passed == min(old @garden.seasons_passed + seasons, 30 * 4)
+
   var lines = List<Text>()
   for _ in 0..seasons {
     if @garden.is_over() { break }
