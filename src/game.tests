@@ -69,3 +69,81 @@ test "the sample that the player reads is what's in the soil, in every patch" {
       == Species.all.map(species => Int(game.garden.patch(place).bank(species).buried))
   }
 }
+
+test "sowing raises the estimate where it was sown, unless it's refused" {
+  lines: List<Str> = ["sow saguaro b2:c2 12", "sow saguaro c2 5", "sow saguaro d2 12"]
+  expect after(lines + ["map saguaro"]).lines()[2..5] == [
+    "1  .     .     .     .     .     .     .     .",
+    "2  .     12    17    .     .     .     .     .",
+    "3  .     .     .     .     .     .     .     .",
+  ]
+  expect after(lines + ["map"]).lines()[8].words().list().last_items(3) == ["saguaro", "29?", "11"]
+}
+
+test "sifting replaces the guess for that patch, and no other" {
+  guess = "You'd guess that it holds 10 poppy, 5 lupine, 5 datura and 4 ghostflower seed."
+  expect after(["look c3"]).ends_with(guess)
+  expect after(["sift c3", "look d3"]).ends_with(guess)
+  expect after(["sift c3", "look c3"])
+    .ends_with("You'd guess that it holds 8 poppy, 5 lupine, 6 datura and 3 hedgehog seed.")
+}
+
+test "each season of a long wait lowers the estimate of sleeping seed" {
+  // Ants and rot take 5% a season, and 40 * 0.95 * 0.95 * 0.95 is 34.3.
+  expect after(["sow saguaro a1 40", "wait 3", "map saguaro"]).lines()[2].starts_with("1  34  ")
+}
+
+// Two neighboring patches, so that the orders often meet.
+type Spot = Int where 0 <= it <= 1
+type Pinch = Int where 1 <= it <= 60
+type Pause = Int where 1 <= it <= 3
+
+type Step =
+  | sow(Species, Spot, Pinch)
+  | pour(Spot, Pinch)
+  | top_up(Spot, Pinch)
+  | tend(Spot)
+  | sift(Spot)
+  | wait(Pause)
+
+type Steps = List<Step> where it.size <= 30
+
+// Sowing and watering run from A1 to the spot.
+fn typed(step: Step) -> Text {
+  match step {
+    :sow(species, spot, count) => "sow {species.name} a1:{all_places[spot]} {count}"
+    :pour(spot, liters) => "water a1:{all_places[spot]} {liters}"
+    :top_up(spot, liters) => "water a1:{all_places[spot]} to {liters}"
+    :tend(spot) => "water a1:{all_places[spot]}"
+    :sift(spot) => "sift {all_places[spot]}"
+    :wait(seasons) => "wait {seasons}"
+  }
+}
+
+fn do_by_hand(step: Step, edit garden: Garden, edit notebook: Notebook) {
+  match step {
+    :sow(species, spot, count) => {
+      garden.sow(species, all_places[..spot + 1], count)
+      notebook.note_sowing(species, all_places[..spot + 1], count)
+    }
+    :pour(spot, liters) => _ = garden.water(all_places[..spot + 1], :exactly(liters))
+    :top_up(spot, liters) => _ = garden.water(all_places[..spot + 1], :up_to(liters))
+    :tend(spot) => _ = garden.water(all_places[..spot + 1], :as_needed)
+    :sift(spot) => notebook.note_sample(garden.sift(all_places[spot]))
+    :wait(seasons) => for _ in 0..seasons { notebook.note_season(garden.pass_season()) }
+  }
+}
+
+test "each typed order reaches the garden and the estimate, once" (number: u32, steps: Steps) {
+  var game = Game(number), garden = Garden(number), notebook = Notebook()
+  for step in steps {
+    _ = game.reply(typed(step))
+
+    // Both have to refuse, or they'd differ.
+    do_by_hand(step, edit garden, edit notebook) catch _ {}
+    expect game.notebook == notebook
+    expect (game.garden.barrel, game.garden.sifts_left) == (garden.barrel, garden.sifts_left)
+    expect Species.all.all(species => game.garden.in_tin(species) == garden.in_tin(species))
+    expect all_places.all(place => game.garden.patch(place) == garden.patch(place))
+  }
+}

@@ -45,3 +45,11 @@ test "for thirty years, the estimate of a tended bed stays within a quarter of t
     expect (notebook.estimate(:poppy, all_places) - actual).abs() <= actual / 4
   }
 }
+
+test "a crop is guessed to fall half where it grew and half next door, less the tin's tenth" {
+  var notebook = Notebook(), stories = all_places.map(_ => Story { fates: [], sproutings: [] })
+  stories[1].fates.push(Fate { species: :saguaro, seeds: 200 })
+  notebook.note_season(stories)
+  expect [0, 1, 2, 9].map(at => notebook.estimate(:saguaro, [all_places[at]])) == [30, 90, 30, 30]
+  expect notebook.estimate(:saguaro, all_places) == 180
+}
