@@ -4,7 +4,7 @@ import ./calendar { Season, Turn, season_of, seasons_a_game }
 import ./chance { Count, share_of }
 import ./patch {
   Patch, Story, has_mature, is_undisturbed, plants_are_accounted_for, plants_fared_fairly,
-  seed_left_fairly,
+  seed_left_fairly, tells_of_sprouting,
 }
 import ./place { Place, all_places, patch_count }
 import ./species { Liters, Species }
@@ -280,6 +280,7 @@ spec fn had_its_season(before: Patch, after: Patch, story: Story, season: Season
   seed_left_fairly(before, after, season)
     and plants_fared_fairly(before, story.fates, season)
     and plants_are_accounted_for(before, after, story.fates)
+    and tells_of_sprouting(before, after, story.sproutings)
     and after.last_soak == before.soak
 }
 

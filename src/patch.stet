@@ -195,6 +195,7 @@ pub fn Patch.pass_season(edit self, season: Season, edit rng: random.Rng) -> Sto
   claim seed_left_fairly(old self, self, season)
   claim plants_fared_fairly(old self, result.fates, season)
   claim plants_are_accounted_for(old self, self, result.fates)
+  claim tells_of_sprouting(old self, self, result.sproutings)
   claim every species: Species { @bank(species).arrived == (old self).bank(species).arrived }
   claim every fate in result.fates { fate.seeds == 0 or has_mature(old @stands, fate.species) }
   claim @last_soak == old @soak and @soak == 0
@@ -252,6 +253,17 @@ pub spec fn plants_are_accounted_for(before: Patch, after: Patch, fates: [Fate])
     and (before.is_shaded() or every stand in after.stands {
       stand.species.form != :cactus or stand.age == 0 or stand.age > stand.species.matures_at
     })
+}
+
+// Whether the seed that's said to have sprouted is just the seed that did.
+pub spec fn tells_of_sprouting(before: Patch, after: Patch, sproutings: [Sprouting]) -> Bool {
+  every species: Species {
+    told_of(sproutings, species) == after.bank(species).sprouted - before.bank(species).sprouted
+  }
+}
+
+spec fn told_of(sproutings: [Sprouting], species: Species) -> Int {
+  sproutings.sum(sprouting => if sprouting.species == species { sprouting.count } else { 0 })
 }
 
 // Whether its plants are the same, and no seed has left its soil. It may have gained seed or water.
@@ -378,6 +390,10 @@ fn sprout(
     bank.arrived == (old banks)[at].arrived and bank.perished == (old banks)[at].perished
   }
 
+  claim every at, bank in banks {
+    told_of(result, bank.species) == bank.sprouted - (old banks)[at].sprouted
+  }
+
   claim every stand in old stands { stands.has(stand) }
   claim every stand in stands {
     (old stands).has(stand) or came_from(stand, old banks, banks)
@@ -386,6 +402,10 @@ fn sprout(
   var sproutings = List<Sprouting>()
   for at in reverse 0..banks.size {
     invariant every i, bank in banks { woke_fairly((old banks)[i], bank, conditions) }
+    invariant every i, bank in banks {
+      told_of(sproutings, bank.species) == bank.sprouted - (old banks)[i].sprouted
+    }
+
     invariant every i in 0..at { banks[i] == (old banks)[i] }
     invariant every i in at..banks.size {
       woke_if_free((old banks)[i], banks[i], conditions, stands)
