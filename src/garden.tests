@@ -157,3 +157,21 @@ test "whatever the gardener does, the reports match the soil" (number: u32, move
     make_move(edit garden, move) catch _ {}  // A refusal is a fair answer.
   }
 }
+
+test "in every patch, a crop lands there and next door, and nowhere else" {
+  var garden = Garden(1)
+  from = each(all_places)
+  stories = all_places.map(place => Story {
+    fates: if place == from { [Fate { species: :saguaro, seeds: 200 }] } else { [] },
+    sproutings: [],
+  })
+
+  garden.harvest(stories)
+  at_steps = [0, 1].map(steps => {
+    all_places
+      .filter(place => place.steps_to(from) == steps)
+      .sum(place => garden.patch(place).bank(:saguaro).buried)
+  })
+
+  expect at_steps == [90, 90] and garden.seed_so_far(:saguaro) == 40 + 200
+}

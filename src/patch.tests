@@ -102,3 +102,31 @@ test "ants and rot take one share of the seed that sleeps on, however wet the pa
   expect patch.bank(:saguaro).perished == 100
   expect patch.bank(:lupine).perished == if liters == 0 { 20 } else { 14 }
 }
+
+test "rock takes in 70% of the rain, sand all of it and the wash 130%" {
+  (ground, liters) = each((Ground.rock, 70), (Ground.sand, 100), (Ground.wash, 130))
+  var patch = Patch(ground)
+  patch.catch_rain(100)
+  expect patch.soak == liters
+}
+
+test "shade and cool weather each save more of the water that's left over" {
+  (season, in_sun, in_shade) = each(
+    (Season.autumn, 40, 70),
+    (Season.winter, 40, 70),
+    (Season.spring, 20, 45),
+    (Season.summer, 20, 45),
+  )
+  var sunny = Patch(:sand), shaded = patch_with([grown(:creosote)])
+  _ = sunny.pass(season, 100)
+  _ = shaded.pass(season, 100 + 12)
+  expect (sunny.stored, shaded.stored) == (in_sun, in_shade)
+}
+
+test "flowers together drink only as much as the thirstiest" {
+  var patch =
+    patch_with([Stand { species: :lupine, count: 10 }, Stand { species: :poppy, count: 10 }])
+  expect patch.shortfall(:winter) == 24
+  _ = patch.pass(:winter, 24 + 10)
+  expect patch.stored == 4
+}
