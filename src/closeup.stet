@@ -64,3 +64,27 @@ test "a look shows the plants and the water, but not the true seed" {
     "You'd guess that it holds 10 poppy, 5 lupine, 5 datura and 4 ghostflower seed.",
   ]
 }
+
+test "a look shows shade, and a lack of even one liter" {
+  var garden = Garden(1)
+  place = Place { column: 2, row: 2 }
+  garden.sow(:brittlebush, [place], 40)
+  _ = garden.water([place], :up_to(35))
+  while not garden.patch(place).is_shaded() or garden.patch(place).shortfall(garden.season()) == 0 {
+    _ = garden.water([place], :as_needed)
+    _ = garden.pass_season()
+  }
+
+  _ = garden.water([place], :exactly(garden.patch(place).shortfall(garden.season()) - 1))
+  lines = describe(garden, Notebook(), place)
+  expect lines[0] == "C3 is sand, in a shrub's shade. It gets 100% of the rain."
+  expect lines.has("  1 brittlebush: Grown, and blooms in winter.")
+  expect lines.has("Its plants lack 1 L.")
+}
+
+test "a look warns of a death that no water can prevent" {
+  expect describe_stand(Stand { species: :poppy, count: 3 }, :summer, false)
+    == "  3 poppy: This season will kill it."
+  expect describe_stand(Stand { species: :brittlebush, count: 1, age: 48 }, :summer, true)
+    == "  1 brittlebush: This season is its last."
+}

@@ -44,6 +44,12 @@ test "the game ends with the thirtieth summer, however long the wait" {
   expect game.is_finished()
 }
 
+test "a long wait reports each season under its own name" {
+  headings = after(["wait 3", "wait 3"]).lines().filter(line => line.contains(" passes."))
+  expect headings.map(line => Text(line.cut('.').0))
+    == ["Summer of year 1 passes", "Autumn of year 2 passes", "Winter of year 2 passes"]
+}
+
 test "sifting and looking change nothing that grows" {
   expect after(["sift c3", "map poppy", "wait 40", "map water"]) == after(["wait 40", "map water"])
 }

@@ -49,6 +49,15 @@ test "patches can be named by what grows in them" {
   expect watered("water shade", garden) == "C3"
 }
 
+test "grown flowers give no shade" {
+  var garden = Garden(1)
+  garden.sow(:poppy, [c3], 50)
+  _ = garden.water([c3], :up_to(30))
+  for _ in 0..2 { _ = garden.pass_season() }
+  expect garden.patch(c3).stands.any(stand => stand.is_grown())
+  expect watered("water shade", garden) == ""
+}
+
 test "a patch has to be on the plot" {
   expect parse(
     "water {each("i1", "a0", "a7", "a11", "a", "b", "a1:", "a1:b2:c3")}"
