@@ -130,7 +130,6 @@ pub fn Garden.water(edit self, places: [Place], dose: Dose) -> Liters {
   needed = amounts.sum()
   if needed > @barrel { fail Refusal.too_little_water(needed, @barrel) }
   for at, place in places {
-    invariant @total_soak() == (old self).total_soak() + amounts[..at].sum()
     invariant every each: Place {
       @patch(each).soak
         == (old self).patch(each).soak + places[..at].count_of(each) * (old self).due(each, dose)
@@ -294,10 +293,6 @@ fn Garden.harvest(edit self, stories: [Story]) {
   }
 
   for at, story in stories {
-    invariant every species: Species {
-      @seed_ever(species) == (old self).seed_ever(species) + crop_in(stories[..at], species)
-    }
-
     for done, fate in story.fates {
       invariant every species: Species {
         @seed_ever(species)

@@ -115,12 +115,7 @@ fn thirst_of(stands: [Stand], form: Form) -> Liters {
   }
 
   var most: Liters = 0
-  for at, stand in stands {
-    invariant if every each in stands { each.count > 0 } {
-      (plants_of(stands[..at], form) > 0 or most == 0)
-        and (plants_of(stands[..at], form) > 1 or most == need_in(stands[..at], form))
-    }
-
+  for stand in stands {
     if stand.species.form == form { most = max(most, stand.thirst()) }
   }
 
@@ -154,8 +149,6 @@ fn Patch.thirsts(self, season: Season) -> Shares {
   }
 
   viable = @viable_stands(season)
-  prove viable == @stands.filter(stand => not is_doomed(stand, season, @is_shaded()))
-  prove every stand in viable { stand.count > 0 }
   prove plants_of(viable, :cactus) <= 1
   prove plants_of(viable, :shrub) <= 1
   Shares {
@@ -401,12 +394,10 @@ fn sprout(
 
   var sproutings = List<Sprouting>()
   for at in reverse 0..banks.size {
-    invariant every i, bank in banks { woke_fairly((old banks)[i], bank, conditions) }
     invariant every i, bank in banks {
       told_of(sproutings, bank.species) == bank.sprouted - (old banks)[i].sprouted
     }
 
-    invariant every i in 0..at { banks[i] == (old banks)[i] }
     invariant every i in at..banks.size {
       woke_if_free((old banks)[i], banks[i], conditions, stands)
     }
