@@ -338,7 +338,13 @@ fn Garden.scatter(edit self, species: Species, seeds: Count, from: Place) {
   @tin[Int(species)] += gathered
   @patches[from.index()].bury(species, seeds - gathered - 2 * gust)
   neighbors = from.neighbors()
-  for _ in 0..2 {
+  for blown in 0..2 {
+    // Only the gusts that are still to blow hold any of the crop.
+    invariant every kind: Species {
+      @seed_ever(kind)
+        == (old self).seed_ever(kind) + if kind == species { seeds - (2 - blown) * gust } else { 0 }
+    }
+
     @patches[neighbors[@rng.below(neighbors.size)].index()].bury(species, gust)
   }
 }
