@@ -1,6 +1,6 @@
-// Plays the lines on plot 1, and returns the reply to the last.
-fn after(lines: [Str]) -> Text {
-  var game = Game(1), reply = List<Text>()
+// Plays the lines, and returns the reply to the last.
+fn after(lines: [Str], plot: u32 = 1) -> Text {
+  var game = Game(plot), reply = List<Text>()
   for line in lines { reply = game.reply(line) }
   reply.join("\n")
 }
@@ -97,6 +97,19 @@ test "sifting replaces the guess for that patch, and no other" {
 test "each season of a long wait lowers the estimate of sleeping seed" {
   // Ants and rot take 5% a season, and 40 * 0.95 * 0.95 * 0.95 is 34.3.
   expect after(["sow saguaro a1 40", "wait 3", "map saguaro"]).lines()[2].starts_with("1  34  ")
+}
+
+test "when the only seed that was sown comes up, none is thought to be left" {
+  lines: List<Str> = ["sow saguaro a1 1", "wait 3", "water a1 to 55", "wait"]
+  expect after(lines, plot: 12).contains("Saguaro: 1 seed sprouted in A1.")
+  expect after(lines + ["map saguaro"], plot: 12).lines()[2].starts_with("1  .  ")
+}
+
+test "sown seed isn't written off just because none of it came up" {
+  lines: List<Str> = ["sow saguaro a1 8", "wait 3", "water a1 to 55", "wait"]
+  expect not after(lines, plot: 2).contains("Saguaro")
+  expect after(lines + ["sift a1"], plot: 2).contains("6 saguaro")
+  expect after(lines + ["map saguaro"], plot: 2).lines()[2].starts_with("1  6  ")
 }
 
 // Two neighboring patches, so that the orders often meet.
