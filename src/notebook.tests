@@ -1,3 +1,4 @@
+import random
 import ./garden { Dose, Garden }
 
 fn truth(garden: Garden, species: Species) -> Int {
@@ -52,4 +53,54 @@ test "a crop is guessed to fall half where it grew and half next door, less the 
   notebook.note_season(stories)
   expect [0, 1, 2, 9].map(at => notebook.estimate(:saguaro, [all_places[at]])) == [30, 90, 30, 30]
   expect notebook.estimate(:saguaro, all_places) == 180
+}
+
+// What a gardener can work out for sure about one species in one patch, from the rules alone.
+// Until the patch is sifted, there's no telling how much wild seed it holds.
+data Certainty { fewest: Int = 0, most: Int? }
+
+fn Certainty.add(edit self, fewest: Int, most: Int) {
+  @fewest = max(@fewest + fewest, 0)
+  @most = @most.map(count => count + most)
+}
+
+fn Certainty.follow(edit self, stories: [Story], place: Place, species: Species) {
+  for sprouting in stories[place.index()].sproutings {
+    if sprouting.species == species { @add(-sprouting.count, -sprouting.count) }
+  }
+
+  @add(-@fewest.ceil_div(20), 0)
+  for source in place.neighbors() + [place] {
+    for fate in stories[source.index()].fates {
+      if fate.species == species { @add(0, fate.seeds) }
+    }
+  }
+}
+
+// It's one bed of a few seeds, since that's where a guess can be most wrong for its size.
+test "no estimate is more than could be there, or less than must be" {
+  (number, species) = (u32(each(1..=40)), each(Species.all))
+  var garden = Garden(number), notebook = Notebook(), whim = random.new(number)
+  var sure = Certainty { most: if species == :saguaro { 0 } else { none } }
+  bed = all_places[whim.below(all_places.size)]
+  for _ in 0..16 {
+    sown = if whim.below(3) == 0 { min(whim.between(1, 12), garden.in_tin(species)) } else { 0 }
+    garden.sow(species, [bed], sown)
+    notebook.note_sowing(species, [bed], sown)
+    sure.add(sown, sown)
+    if whim.below(4) == 0 {
+      sample = garden.sift(bed)
+      notebook.note_sample(sample)
+      sure = Certainty { fewest: sample.seeds[Int(species)], most: sample.seeds[Int(species)] }
+    }
+
+    dose: Dose = if whim.below(2) == 0 { :up_to(60) } else { :as_needed }
+    _ = garden.water([bed], dose) catch :too_little_water(_, _) { 0 }
+    stories = garden.pass_season()
+    notebook.note_season(stories)
+    sure.follow(stories, bed, species)
+    for count in [garden.patch(bed).bank(species).buried, notebook.estimate(species, [bed])] {
+      expect sure.fewest <= count <= (sure.most else count)
+    }
+  }
 }
