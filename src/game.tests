@@ -21,6 +21,16 @@ test "species that a soak could wake in the same patches are listed together" {
     .ends_with("wake any poppy in C3 and D3; brittlebush and hedgehog in C3.")
 }
 
+test "a soak isn't said to wake seed that standing plants will keep asleep" {
+  // Four poppies come up in autumn, and no more can while they stand.
+  lines: List<Str> = [
+    "sow poppy c3 1", "water c3 to 30", "wait", "sow poppy c3 100", "water c3 to 30",
+  ]
+  expect after(lines + ["wait"]).starts_with("Winter of year 1 passes. Nothing stirs.")
+  expect after(lines) == "You pour 14 L. The barrel has 280 left."
+  expect not after(lines + ["map"]).contains("wake")
+}
+
 test "a refused order says why, and costs nothing" {
   expect after(["water all 6"]) == "Nothing poured: that takes 288 L, and the barrel has 248."
   expect after(["sow ghostflower a1 1"])
