@@ -1,3 +1,5 @@
+import random
+
 // Plays the lines, and returns the reply to the last.
 fn after(lines: [Str], plot: u32 = 1) -> Text {
   var game = Game(plot), reply = List<Text>()
@@ -174,5 +176,39 @@ test "each typed order reaches the garden and the estimate, once" (number: u32, 
     expect (game.garden.barrel, game.garden.sifts_left) == (garden.barrel, garden.sifts_left)
     expect Species.all.all(species => game.garden.in_tin(species) == garden.in_tin(species))
     expect all_places.all(place => game.garden.patch(place) == garden.patch(place))
+  }
+}
+
+// Passes a season, and checks what the player was told beforehand about each of the places.
+fn check_stirrings(edit game: Game, places: [Place]) {
+  before = copy game
+  _ = game.reply("wait")
+  for place in places {
+    told = before.stirrings([place], "It's").join(" ")
+    sproutings = game.last_season[place.index()].sproutings
+    is_thirsty = before.garden.patch(place).shortfall(before.garden.season()) > 0
+    for species in Species.all {
+      if sproutings.any(sprouting => sprouting.species == species) {
+        expect told.contains(species.name)
+      } else {
+        // The player can't know whether thirst will make room, or a rival's seedlings will take it.
+        has_rival = sproutings.any(other => other.species.form == species.form and other.count > 0)
+        expect not told.contains(species.name) or is_thirsty or has_rival
+      }
+    }
+  }
+}
+
+test "the game names all the seed that a season will wake, and none that it's sure not to" {
+  number = u32(each(1..=12))
+  var game = Game(number), whim = random.new(number)
+  while not game.is_finished() {
+    for place in all_places[..2] {
+      _ = game.reply("sow {Species.all[whim.below(Species.all.size)].name} {place} 5")
+      if whim.below(2) == 0 { _ = game.reply("water {place} to {whim.between(25, 65)}") }
+      if whim.below(4) > 0 { _ = game.reply("water {place}") }
+    }
+
+    check_stirrings(edit game, all_places[..2])
   }
 }
