@@ -26,6 +26,8 @@ The numbers for each species are in src/species.stet, and the game's `guide` pri
   away, and only feeds plants.
 - Seed sleeps on, cues or not, where its own species stands or its form has no room. Seedlings past
   the room die unreported, and rarer species get the room first.
+- "Enough to wake" names each species that has its cues, unless standing plants are sure to leave it
+  no room. Luck, or a rarer species' seedlings, can still take that room.
 - Flowers in one patch drink only as much as the thirstiest species, however many there are. A young
   cactus drinks nothing.
 - Plants die in proportion to the water that they lack. Flowers and young shrubs all die on half

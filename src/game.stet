@@ -131,16 +131,16 @@ fn Game.water(edit self, places: [Place], dose: Dose) -> List<Text> {
   ["You pour {poured} L. The barrel has {@garden.barrel} left."] + @stirrings(places, "That's")
 }
 
-// Says whose cues are met, and not whether any of their seed is really there.
+// Says which species could wake, and not whether any of their seed is really there.
 fn Game.stirrings(self, places: [Place], subject: Str) -> List<Text> {
   season = @garden.season()
   var names_by_places = Map<List<Place>, List<Text>>()
   for species in Species.all {
-    cued = places.filter(place => species.wakes_in(@garden.patch(place).conditions(season)))
-    if not cued.is_empty() { names_by_places.get_or_insert(cued, []).push(species.name) }
+    ready = places.filter(place => @garden.patch(place).could_wake(species, season))
+    if not ready.is_empty() { names_by_places.get_or_insert(ready, []).push(species.name) }
   }
 
-  groups = names_by_places.map((cued, names) => "{listed(names)} in {whereabouts(cued)}")
+  groups = names_by_places.map((ready, names) => "{listed(names)} in {whereabouts(ready)}")
   if groups.is_empty() { [] } else { wrapped("{subject} enough to wake any {groups.join("; ")}.") }
 }
 

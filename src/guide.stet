@@ -61,6 +61,7 @@ pub fn summary() -> List<Text> {
     Seed wakes when one season's rain and watering reach its soak, if there's room.
     'sunny' means under no grown shrub, and 'dry' after a season of under {drought_liters} L.
     A patch holds a shrub, a cactus and {room_for(:flower)} flowers. Score is for a full patch.
+    Seed sleeps on in a patch where its own species is standing.
     Cactuses drink first, then shrubs, then flowers. Shade saves what's left over.
     """
   text.lines().map(line => Text(line))

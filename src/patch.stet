@@ -182,6 +182,18 @@ pub fn Patch.shortfall(self, season: Season) -> Liters {
   max(@thirsts(season).total() - @stored - @soak, 0)
 }
 
+// Whether the species has its cues, and the standing plants may leave it room in this season.
+pub fn Patch.could_wake(self, species: Species, season: Season) -> Bool {
+  conditions = @conditions(season)
+  if not species.wakes_in(conditions) { return false }
+
+  drinks = share_water(@stored + @soak, @thirsts(season))
+  survivors = @stands
+    .map(stand => Stand { ..stand, count: stand.fewest_left(lot_of(stand, conditions, drinks)) })
+    .filter(stand => stand.count > 0)
+  room_left(survivors, species) > 0
+}
+
 // The standing plants drink and grow, and then seed wakes in the room that's left. New seed is
 // only reported, since the wind may take it to another patch.
 pub fn Patch.pass_season(edit self, season: Season, edit rng: random.Rng) -> Story {
@@ -311,6 +323,15 @@ spec fn are_fair_crops(stands: [Stand], fates: [Fate]) -> Bool {
   fates.size == stands.size and every at, fate in fates { is_fair_crop(stands[at], fate) }
 }
 
+fn lot_of(stand: Stand, conditions: Conditions, drinks: Shares) -> Lot {
+  Lot {
+    season: conditions.season,
+    water: drinks.of(stand.species.form),
+    is_shaded: conditions.is_shaded,
+    is_robbed: stand.species.form == :shrub and drinks.cactus > 0,
+  }
+}
+
 fn grow(
   edit stands: List<Stand>,
   conditions: Conditions,
@@ -341,9 +362,7 @@ fn grow(
   for edit stand in stands {
     invariant every form: Form { plants_of(stands, form) <= room_for(form) }
 
-    water = drinks.of(stand.species.form)
-    is_robbed = stand.species.form == :shrub and drinks.cactus > 0
-    lot = Lot { season: conditions.season, water, is_shaded: conditions.is_shaded, is_robbed }
+    lot = lot_of(stand, conditions, drinks)
     fates.push(stand.live(lot, edit rng))
   }
 

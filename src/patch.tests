@@ -37,6 +37,21 @@ test "seed sleeps on where there's no room, or its own species stands" {
   expect patch.bank(:poppy).sprouted == 0 and patch.bank(:brittlebush).sprouted == 0
 }
 
+test "seed could wake in the room that plants leave by blooming or dying" {
+  var bed = patch_with([Stand { species: :ghostflower, count: 20 }])
+  bed.pour(35)
+  expect bed.could_wake(:poppy, :winter)  // A liter short may kill one.
+  bed.pour(1)
+  expect not bed.could_wake(:poppy, :winter)
+  expect bed.could_wake(:poppy, :spring)
+}
+
+test "thirst that only thins a stand doesn't let its own seed wake" {
+  var bed = patch_with([grown(:creosote), Stand { species: :datura, count: 20 }])
+  bed.pour(45)
+  expect bed.shortfall(:summer) > 0 and not bed.could_wake(:datura, :summer)
+}
+
 test "stored water feeds plants but wakes no seed" {
   var patch = Patch(:sand)
   _ = patch.pass(:autumn, 100)

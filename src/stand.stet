@@ -57,6 +57,20 @@ fn Stand.share_lost_to_thirst(self, water: Liters) -> Percent {
   min((thirst - water) * frailty / thirst, 100)
 }
 
+// Whether the plants that live through this season will bloom in it.
+fn Stand.will_bloom(self, lot: Lot) -> Bool {
+  @age + 1 >= @species.matures_at
+    and lot.season == @species.blooms_in
+    and 2 * lot.water >= @thirst()
+}
+
+// How many of its plants will still stand after this season, with the worst luck.
+pub fn Stand.fewest_left(self, lot: Lot) -> Count {
+  if @doom(lot.season, lot.is_shaded) is not none { return 0 }
+  if @species.form == :flower and @will_bloom(lot) { return 0 }
+  @count * (100 - @share_lost_to_thirst(lot.water)) / 100
+}
+
 // Ages the stand by a season. Afterward its count is 0 if it has died or gone to seed.
 pub fn Stand.live(edit self, lot: Lot, edit rng: random.Rng) -> Fate {
   claim @species == old @species and result.species == @species and @age == old @age + 1
@@ -68,6 +82,7 @@ pub fn Stand.live(edit self, lot: Lot, edit rng: random.Rng) -> Fate {
     @age >= @species.matures_at and result.died < old @count
   }
 
+  claim @count >= (old self).fewest_left(lot)
   claim is_fair_crop(old self, result)
   claim lived_on(old self, result, lot.season, lot.is_shaded, lot.water)
   claim if @species.form == :cactus and old @age < @species.matures_at and not lot.is_shaded {
@@ -84,13 +99,13 @@ pub fn Stand.live(edit self, lot: Lot, edit rng: random.Rng) -> Fate {
     @count
   }
 
-  has_water_to_bloom = 2 * lot.water >= @thirst()
+  will_bloom = @will_bloom(lot)
   @count -= died
   @age += 1
   cause: Death = doom else if lot.is_robbed { :robbed } else { :thirst }
   fate = Fate { species: @species, died, cause: if died > 0 { cause } else { none } }
 
-  if not (@is_grown() and lot.season == @species.blooms_in and has_water_to_bloom) { return fate }
+  if not will_bloom { return fate }
   blooming = @count
   if @species.form == :flower { @count = 0 }
   Fate { ..fate, blossoms: blooming * @species.blossoms, seeds: blooming * @species.seeds }
