@@ -64,6 +64,10 @@ test "a player who quits is compared over the same seasons, and isn't shown the 
     == ["After 1 season, plot 4 has had 0 blossoms.", "Left alone, it would have had 0."]
 }
 
+test "a single blossom is counted as one" {
+  expect summary(285, untended(285, 3))[0] == "After 3 seasons, plot 285 has had 1 blossom."
+}
+
 test "a finished game reveals the seed that's really there" {
   garden = untended(4, 120)
   text = summary(4, garden).join(" ")
