@@ -40,7 +40,7 @@ pub fn summary(number: u32, garden: Garden) -> List<Text> {
   }
 
   var lines: List<Text> = [
-    "After {time}, plot {number} has had {garden.blossoms.with_commas()} blossoms.",
+    "After {time}, plot {number} has had {garden.blossoms.with_noun("blossom")}.",
     "Left alone, it would have had {wild.with_commas()}.",
   ]
 
