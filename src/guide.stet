@@ -71,7 +71,7 @@ table advice(species: Species) -> Str {
   :poppy       => "Wake it in autumn or winter. A spring soak wakes it too, but too late."
   :lupine      => "It needs a winter to grow in, so only an autumn start gives flowers."
   :datura      => "Wake it in summer. An autumn soak wakes it just in time for the frost."
-  :ghostflower => "Your tin has none, but one drift of it sleeps in this plot. Sift to find it."
+  :ghostflower => "You start with none, but one drift of it sleeps in this plot. Sift to find it."
   :brittlebush => "The quickest shade there is, though it may not outlast a saguaro's youth."
   :creosote    => "A slow nurse, but a tough one. Keep it watered until it's grown."
   :hedgehog    => "It dies young unless a grown shrub shades it. Later it robs that shrub."
