@@ -229,6 +229,7 @@ pub spec fn seed_left_fairly(before: Patch, after: Patch, season: Season) -> Boo
   every species: Species {
     woke_fairly(before.bank(species), after.bank(species), conditions)
       and woke_if_free(before.bank(species), after.bank(species), conditions, after.stands)
+      and came_up(before.bank(species), after.bank(species), after.stands)
       and perished_fairly(before.bank(species), after.bank(species))
   }
 }
@@ -297,6 +298,18 @@ spec fn woke_if_free(before: SeedBank, after: SeedBank, now: Conditions, stands:
   not is_cued(species, now)
     or is_share(count, before.buried, species.wakes)
     or (count == 0 and is_crowded_out(species, stands))
+}
+
+// Whether seed woke only where it had room, and each one is now a seedling unless that room ran
+// out.
+spec fn came_up(before: SeedBank, after: SeedBank, stands: [Stand]) -> Bool {
+  form = before.species.form
+  count = after.sprouted - before.sprouted
+  count == 0 or any stand in stands {
+    stand.species == before.species
+      and stand.age == 0
+      and (stand.count == count or plants_of(stands, form) >= room_for(form))
+  }
 }
 
 spec fn is_crowded_out(species: Species, stands: [Stand]) -> Bool {
@@ -398,6 +411,7 @@ fn sprout(
   claim banks.size == (old banks).size
   claim every at, bank in banks { woke_fairly((old banks)[at], bank, conditions) }
   claim every at, bank in banks { woke_if_free((old banks)[at], bank, conditions, stands) }
+  claim every at, bank in banks { came_up((old banks)[at], bank, stands) }
   claim every at, bank in banks {
     bank.arrived == (old banks)[at].arrived and bank.perished == (old banks)[at].perished
   }
@@ -420,6 +434,8 @@ fn sprout(
     invariant every i in at..banks.size {
       woke_if_free((old banks)[i], banks[i], conditions, stands)
     }
+
+    invariant every i in at..banks.size { came_up((old banks)[i], banks[i], stands) }
 
     species = banks[at].species
     room = room_left(stands, species)
