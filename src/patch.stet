@@ -4,7 +4,7 @@ import ./calendar { Season }
 import ./chance { Count, Percent, is_share }
 import ./seed_bank { SeedBank }
 import ./species { Conditions, Form, Liters, Species, is_cued }
-import ./stand { Fate, Lot, Stand, is_doomed, is_fair_crop, lived_on, need_of }
+import ./stand { Fate, Lot, Stand, is_doomed, is_fair_crop, left_standing, lived_on, need_of }
 
 // `catches` is the percentage of the rain that soaks in. Runoff from the rocks ends up in the wash.
 pub table Ground | catches: Count {
@@ -254,7 +254,7 @@ pub spec fn plants_are_accounted_for(before: Patch, after: Patch, fates: [Fate])
   fates.size == before.stands.size
     and (every at, stand in before.stands { still_stands(stand, fates[at], after.stands) })
     and (every stand in after.stands {
-      grew_from(stand, before.stands) or came_from(stand, before.banks, after.banks)
+      grew_from(stand, before.stands, fates) or came_from(stand, before.banks, after.banks)
     })
     and (before.is_shaded() or every stand in after.stands {
       stand.species.form != :cactus or stand.age == 0 or stand.age > stand.species.matures_at
@@ -365,7 +365,7 @@ fn grow(
     )
   }
 
-  claim every stand in stands { grew_from(stand, old stands) }
+  claim every stand in stands { grew_from(stand, old stands, result) }
   claim every at, stand in old stands { still_stands(stand, result[at], stands) }
   claim conditions.is_shaded or every stand in stands {
     stand.species.form != :cactus or stand.age > stand.species.matures_at
@@ -374,6 +374,7 @@ fn grow(
   var fates = List<Fate>()
   for edit stand in stands {
     invariant every form: Form { plants_of(stands, form) <= room_for(form) }
+    invariant every species: Species { stands.count(each => each.species == species) <= 1 }
 
     lot = lot_of(stand, conditions, drinks)
     fates.push(stand.live(lot, edit rng))
@@ -448,17 +449,19 @@ fn sprout(
   sproutings
 }
 
-// Whether the stand was there before, and is one season older and no bigger.
-spec fn grew_from(stand: Stand, before: [Stand]) -> Bool {
-  any was in before {
-    was.species == stand.species and stand.age == was.age + 1 and stand.count <= was.count
+// Whether the stand was there before, is one season older, and has lost all that died or seeded.
+spec fn grew_from(stand: Stand, before: [Stand], fates: [Fate]) -> Bool {
+  fates.size == before.size and any at, was in before {
+    was.species == stand.species
+      and stand.age == was.age + 1
+      and stand.count == left_standing(was, fates[at])
   }
 }
 
 // Whether those of its plants that didn't die or go to seed are still there.
 spec fn still_stands(was: Stand, fate: Fate, after: [Stand]) -> Bool {
-  fate.died == was.count or (was.species.form == :flower and fate.seeds > 0) or any stand in after {
-    stand.species == was.species and stand.count == was.count - fate.died
+  left_standing(was, fate) == 0 or any stand in after {
+    stand.species == was.species and stand.count == left_standing(was, fate)
   }
 }
 

@@ -74,8 +74,7 @@ pub fn Stand.fewest_left(self, lot: Lot) -> Count {
 // Ages the stand by a season. Afterward its count is 0 if it has died or gone to seed.
 pub fn Stand.live(edit self, lot: Lot, edit rng: random.Rng) -> Fate {
   claim @species == old @species and result.species == @species and @age == old @age + 1
-  claim @count + result.died <= old @count
-  claim @count + result.died == old @count or (@species.form == :flower and result.seeds > 0)
+  claim result.died <= old @count and @count == left_standing(old self, result)
 
   // Seed and blossoms come only from plants that lived to be mature.
   claim if result.seeds > 0 or result.blossoms > 0 {
@@ -109,6 +108,11 @@ pub fn Stand.live(edit self, lot: Lot, edit rng: random.Rng) -> Fate {
   blooming = @count
   if @species.form == :flower { @count = 0 }
   Fate { ..fate, blossoms: blooming * @species.blossoms, seeds: blooming * @species.seeds }
+}
+
+// How many of its plants neither died nor went to seed. A flower blooms only once.
+pub spec fn left_standing(was: Stand, fate: Fate) -> Int {
+  if was.species.form == :flower and fate.seeds > 0 { 0 } else { was.count - fate.died }
 }
 
 // Whether the stand bore nothing, or it's mature and each plant that lived bore its species' crop.
