@@ -4,7 +4,7 @@ import ./calendar { Season, Turn, season_of, seasons_a_game }
 import ./chance { Count, share_of }
 import ./patch {
   Patch, Story, has_mature, is_undisturbed, plants_are_accounted_for, plants_fared_fairly,
-  seed_left_fairly, tells_of_sprouting,
+  seed_left_fairly, stored_fairly, tells_of_sprouting,
 }
 import ./place { Place, all_places, patch_count }
 import ./species { Liters, Species }
@@ -49,6 +49,7 @@ pub type Garden {
   // Nothing else that the player does makes seed, water or blossoms, or loses any.
   claim every pub method except [pass_season] {
     @blossoms == old @blossoms
+      and @barrel <= old @barrel
       and @barrel + @total_soak() == old @barrel + (old self).total_soak()
       and every species: Species { @seed_ever(species) == (old self).seed_ever(species) }
   }
@@ -280,6 +281,7 @@ spec fn had_its_season(before: Patch, after: Patch, story: Story, season: Season
     and plants_fared_fairly(before, story.fates, season)
     and plants_are_accounted_for(before, after, story.fates)
     and tells_of_sprouting(before, after, story.sproutings)
+    and stored_fairly(before, after, season)
     and after.last_soak == before.soak
 }
 

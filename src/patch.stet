@@ -110,6 +110,8 @@ fn Shares.of(self, form: Form) -> Liters {
 // Plants of one form root at one depth, so what's enough for the thirstiest is enough for them all.
 fn thirst_of(stands: [Stand], form: Form) -> Liters {
   claim every stand in stands { stand.species.form != form or need_of(stand) <= result }
+  claim result == 0
+    or any stand in stands { stand.species.form == form and need_of(stand) == result }
   claim if plants_of(stands, form) <= 1 and every stand in stands { stand.count > 0 } {
     result == need_in(stands, form)
   }
@@ -148,6 +150,12 @@ fn Patch.thirsts(self, season: Season) -> Shares {
     is_doomed(stand, season, @is_shaded()) or need_of(stand) <= result.of(stand.species.form)
   }
 
+  claim result.flower == 0 or any stand in @stands {
+    stand.species.form == :flower
+      and not is_doomed(stand, season, @is_shaded())
+      and need_of(stand) == result.flower
+  }
+
   viable = @viable_stands(season)
   prove plants_of(viable, :cactus) <= 1
   prove plants_of(viable, :shrub) <= 1
@@ -158,15 +166,17 @@ fn Patch.thirsts(self, season: Season) -> Shares {
   }
 }
 
-// A cactus drinks first, and then a shrub.
 spec fn Patch.water_left_for(self, form: Form, season: Season) -> Int {
-  taken = match form {
+  max(@stored + @soak - @drunk_before(form, season), 0)
+}
+
+// A cactus drinks first, and then a shrub.
+spec fn Patch.drunk_before(self, form: Form, season: Season) -> Int {
+  match form {
     :cactus => 0
     :shrub => @drunk_by(:cactus, season)
     :flower => @drunk_by(:cactus, season) + @drunk_by(:shrub, season)
   }
-
-  max(@stored + @soak - taken, 0)
 }
 
 spec fn Patch.drunk_by(self, form: Form, season: Season) -> Int {
@@ -179,7 +189,19 @@ spec fn need_in(stands: [Stand], form: Form) -> Int {
 
 // How much more water it would take for no plant here to go thirsty in this season.
 pub fn Patch.shortfall(self, season: Season) -> Liters {
+  claim @is_enough(result, season)
+  claim result == 0 or not @is_enough(result - 1, season)
+
   max(@thirsts(season).total() - @stored - @soak, 0)
+}
+
+// Whether that much more water would give each plant that water can save all that it needs.
+spec fn Patch.is_enough(self, extra: Int, season: Season) -> Bool {
+  every stand in @stands {
+    is_doomed(stand, season, @is_shaded())
+      or need_of(stand)
+        <= max(@stored + @soak + extra - @drunk_before(stand.species.form, season), 0)
+  }
 }
 
 // Whether the species has its cues, and the standing plants may leave it room in this season.
@@ -203,6 +225,7 @@ pub fn Patch.pass_season(edit self, season: Season, edit rng: random.Rng) -> Sto
   claim tells_of_sprouting(old self, self, result.sproutings)
   claim every species: Species { @bank(species).arrived == (old self).bank(species).arrived }
   claim every fate in result.fates { fate.seeds == 0 or has_mature(old @stands, fate.species) }
+  claim stored_fairly(old self, self, season)
   claim @last_soak == old @soak and @soak == 0
 
   // Making up the shortfall saves every plant that water can save.
@@ -259,6 +282,14 @@ pub spec fn plants_are_accounted_for(before: Patch, after: Patch, fates: [Fate])
     and (before.is_shaded() or every stand in after.stands {
       stand.species.form != :cactus or stand.age == 0 or stand.age > stand.species.matures_at
     })
+}
+
+// Whether the patch has kept only water that it had, and that none of its plants needed.
+pub spec fn stored_fairly(before: Patch, after: Patch, season: Season) -> Bool {
+  after.stored <= before.stored + before.soak and every stand in before.stands {
+    is_doomed(stand, season, before.is_shaded())
+      or after.stored <= max(before.water_left_for(stand.species.form, season) - need_of(stand), 0)
+  }
 }
 
 // Whether the seed that's said to have sprouted is just the seed that did.
