@@ -1,4 +1,6 @@
 import random
+import ./weather { Weather }
+import ./wild
 
 // Plays the lines, and returns the reply to the last.
 fn after(lines: [Str], plot: u32 = 1) -> Text {
@@ -46,6 +48,35 @@ test "the status warns of thirst, and watering ends it" {
   lines: List<Str> = ["sow poppy c3:d3 50", "water c3:d3 to 30", "wait 2"]
   expect after(lines).ends_with("Thirsty: C3 and D3. 'water all' would take 30 L.")
   expect after(lines + ["water all", "wait"]).contains("Blossoms: 40.")
+}
+
+test "the status gives the garden's own figures, in every season" {
+  var game = Game(1), rng = random.new(1)
+  _ = wild.draw_plot(edit rng)
+  weather = Weather(edit rng)
+  for turn in 0..120 {
+    for _ in 0..turn % 4 { _ = game.reply("sift a1") }
+    _ = game.reply("water a1 7")
+    (season, garden) = (["AUTUMN", "WINTER", "SPRING", "SUMMER"][turn % 4], game.garden)
+    expect game.reply("map")[10..12] == [
+      "{season}, year {turn / 4 + 1} of 30. Barrel: {garden.barrel} of 400 L."
+        + " Sifts: {3 - turn % 4}. Blossoms: {garden.blossoms.with_commas()}.",
+      "{capitalized(weather.outlook(turn).name)} year."
+        + " This season's rain: {weather.rain(turn)} L a patch.",
+    ]
+    _ = game.reply("wait")
+  }
+}
+
+test "the map shows the season that has just passed" {
+  lines: List<Str> = ["sow poppy c3:d3 50", "water c3:d3 to 30", "wait 2", "water c3", "wait"]
+  expect after(lines + ["map"]).lines()[3].starts_with("3  .     .     P*    x     .")
+  expect after(lines + ["wait", "map"]).lines()[3].starts_with("3  .     .     .     .     .")
+}
+
+test "the guide tells of the species that was asked for" {
+  species = each(Species.all)
+  expect after(["guide {species.name}"]).starts_with("{capitalized(species.name)}, a ")
 }
 
 test "the game ends with the thirtieth summer, however long the wait" {

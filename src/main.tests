@@ -18,6 +18,7 @@ test "the end of the input ends the game, as quit does" with scenarios {
   with_game(() => {
     ended = run_command("--plot 7", input: "wait 3")
     expect ended.exit_code == 0
+    expect ended.stdout.contains("After 3 seasons, plot 7 has had")
     expect ended == run_command("--plot 7", input: "wait 3\r\nquit\nwait\n")
   })
 }

@@ -22,6 +22,26 @@ test "plants show where they came up, and are marked until they're watered" {
   expect plants(garden, stories, Notebook())[1][9..12] == "P  "
 }
 
+test "a cell shows its shrub, its cactus and its flowers, and only grown ones in capitals" {
+  var garden = Garden(1)
+  bed = all_places[..1]
+  for (species, soak, seasons, cell) in [
+    (Species.brittlebush, 35, 1, "b"),
+    (Species.brittlebush, 0, 5, "B"),
+    (Species.hedgehog, 35, 2, "Bh"),
+    (Species.lupine, 40, 1, "Bhl"),
+  ] {
+    garden.sow(species, bed, 20)
+    _ = garden.water(bed, :up_to(soak))
+    for _ in 0..seasons {
+      _ = garden.water(bed, :as_needed)
+      _ = garden.pass_season()
+    }
+
+    expect plant_cell(garden.patch(bed[0]), quiet, false) == cell
+  }
+}
+
 test "the seed map shows the notebook's guesses" {
   var notebook = Notebook()
   notebook.note_sowing(:saguaro, all_places[9..11], 12)

@@ -26,3 +26,17 @@ test "events are added up by species and by cause" {
     "  Creosote: 1 died, robbed of water by a cactus, in B2.",
   ]
 }
+
+test "each death is told by its own cause" {
+  (cause, words) = each(
+    (Death.heat, "heat"),
+    (Death.frost, "froze"),
+    (Death.no_shade, "shade"),
+    (Death.thirst, "thirst"),
+    (Death.robbed, "robbed"),
+    (Death.old_age, "old age"),
+  )
+  var stories = quiet_plot()
+  stories[0].fates.push(Fate { species: :hedgehog, died: 1, cause })
+  expect report(0, stories)[1].contains(words)
+}

@@ -40,6 +40,7 @@ test "patches can be named by what grows in them" {
   _ = garden.water([c3], :up_to(35))
   _ = garden.pass_season()
   expect watered("water brittlebush a1", garden) == "A1 C3"
+  expect watered("water creosote", garden) == ""
   expect watered("water shade", garden) == ""
   for _ in 0..4 {
     _ = garden.water([c3], :as_needed)
