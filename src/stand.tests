@@ -59,3 +59,22 @@ test "brittlebush lives twelve years" {
   expect live_through(edit stand, :summer)
     == Fate { species: :brittlebush, died: 1, cause: :old_age }
 }
+
+test "hedgehog lives sixteen years" {
+  var stand = Stand { species: :hedgehog, count: 1, age: 63 }
+  expect live_through(edit stand, :summer) == Fate { species: :hedgehog }
+  expect live_through(edit stand, :autumn) == Fate { species: :hedgehog, died: 1, cause: :old_age }
+}
+
+test "creosote and saguaro outlive the game" {
+  var stand = Stand { species: each(:creosote, :saguaro), count: 1, age: 119 }
+  expect live_through(edit stand, :winter).died == 0
+}
+
+test "frost kills datura, heat kills the other flowers, and no season kills the rest" {
+  (species, season) = (each(Species.all), each(Season.all))
+  var stand = Stand { species, count: 1 }
+  deadly: Season = if species == :datura { :winter } else { :summer }
+  expect (live_through(edit stand, season, is_shaded: true).died == 1)
+    == (species.form == :flower and season == deadly)
+}
