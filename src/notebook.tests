@@ -23,6 +23,13 @@ test "seedlings give away the seed that still sleeps beneath them" {
   expect notebook.estimate(:poppy, all_places[1..2]) == 0
 }
 
+test "a soak that raises nothing ends the hunch about wild seed, but not what was sown" {
+  var notebook = Notebook()
+  notebook.note_sowing(:poppy, all_places[..1], 2)
+  notebook.note_sprouting(all_places[0], Sprouting { species: :poppy, count: 0 })
+  expect notebook.estimate(:poppy, all_places[..1]) == 2
+}
+
 test "the first guess is right for the average plot" {
   species = each(Species.poppy, Species.lupine, Species.ghostflower)
   average = List.filled_by(50, number => truth(Garden(u32(number)), species)).sum() / 50
