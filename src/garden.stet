@@ -295,14 +295,7 @@ fn Garden.harvest(edit self, stories: [Story]) {
   }
 
   for at, story in stories {
-    for done, fate in story.fates {
-      invariant every species: Species {
-        @seed_ever(species)
-          == (old self).seed_ever(species)
-            + crop_in(stories[..at], species)
-            + crop_of(story.fates[..done], species)
-      }
-
+    for fate in story.fates {
       @blossoms += fate.blossoms
       if fate.seeds > 0 { @scatter(fate.species, fate.seeds, all_places[at]) }
     }

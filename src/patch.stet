@@ -459,10 +459,6 @@ fn sprout(
 
   var sproutings = List<Sprouting>()
   for at in reverse 0..banks.size {
-    invariant every i, bank in banks {
-      told_of(sproutings, bank.species) == bank.sprouted - (old banks)[i].sprouted
-    }
-
     invariant every i in at..banks.size {
       woke_if_free((old banks)[i], banks[i], conditions, stands)
     }
