@@ -82,6 +82,12 @@ fn Game.obey(edit self, order: Order) -> List<Text> {
   claim if fails { identical(self, old self) }
   claim took_its_time(order, old self, self)
 
+  // An order that names no patch, such as `water shade` on bare ground, costs nothing either.
+  claim if order is :sow(_, areas, _) | :water(areas, _)
+      and orders.places_in(areas, old @garden).is_empty() {
+    identical(self, old self)
+  }
+
   // Looking and reading are free.
   claim if order is :look(_) | :map(_) | :guide(_) | :help { identical(self, old self) }
 
