@@ -4,6 +4,8 @@
 - Can a seed leave the soil without sprouting? The spec says only that each leaves exactly once.
   Here ants and rot take a few every season, and that counts as their one way out.
 - Does sifting use up the seed that it finds? Here it counts the whole patch and puts it all back.
+- Should a cactus need water for its first bloom? Here it drinks nothing until the season in which
+  it matures ends, so a saguaro's first 80 blossoms are free. It could drink from that season on.
 
 ## Rules that must always hold
 1. A seed sprouts only when its species' cues are met, and then only about half, at most.
@@ -33,6 +35,9 @@ The numbers for each species are in src/species.stet, and the game's `guide` pri
 - Plants die in proportion to the water that they lack. Flowers and young shrubs all die on half
   rations, while grown shrubs and cactuses seldom do. Nothing blooms on less than half its water.
 - Of new seed, a tenth goes to the tin. Half of the rest stays put, and half blows next door.
+- The estimate starts from a hunch about wild seed, which a sift or a waking replaces. After that,
+  seedlings move it no further than it takes to account for them.
+- A comma counts as a space, so a thousand is typed as 1000, and "1,000" is refused.
 - An order for several patches is carried out in all of them or in none.
 - `wait 4` doesn't stop for thirsty plants.
 - Quitting, or the end of the input, gives the score so far. Only a finished game reveals the soil.
