@@ -1,11 +1,7 @@
 # Notes
 
 ## Open questions
-- Can a seed leave the soil without sprouting? The spec says only that each leaves exactly once.
-  Here ants and rot take a few every season, and that counts as their one way out.
-- Does sifting use up the seed that it finds? Here it counts the whole patch and puts it all back.
-- Should a cactus need water for its first bloom? Here it drinks nothing until the season in which
-  it matures ends, so a saguaro's first 80 blossoms are free. It could drink from that season on.
+None.
 
 ## Rules that must always hold
 1. A seed sprouts only when its species' cues are met, and then only about half, at most.
@@ -15,6 +11,9 @@
 5. A young cactus can't live without a shrub's shade, and a grown one drinks before the shrub does.
 6. I can't pour water or sow seed that I don't have, and an order that's refused costs me nothing.
 7. The game lasts thirty years, and careful watering beats both neglect and careless watering.
+8. Standing orders leave the garden, the barrel, the tin and the estimate just as typing the same
+   sowings and waterings would.
+9. The forecast is exactly what happens if I wait at once.
 
 ## Other rules
 The numbers for each species are in src/species.stet, and the game's `guide` prints them.
@@ -24,20 +23,33 @@ The numbers for each species are in src/species.stet, and the game's `guide` pri
 - The barrel starts half full, gains 4 L for each liter of rain on a patch, and spills past 400 L.
 - In a season, plants drink, grow and bloom; then seed wakes; then some perishes; then new seed
   falls. Seedlings need nothing in the season that wakes them.
+- Seed that ants and rot take has left the soil, and that counts as its one way out.
 - Only this season's rain and watering wake seed. Water that's left over is stored, less what dries
   away, and only feeds plants.
 - Seed sleeps on, cues or not, where its own species stands or its form has no room. Seedlings past
   the room die unreported, and rarer species get the room first.
 - "Enough to wake" names each species that has its cues, unless standing plants are sure to leave it
   no room. Luck, or a rarer species' seedlings, can still take that room.
-- Flowers in one patch drink only as much as the thirstiest species, however many there are. A young
-  cactus drinks nothing.
+- Flowers in one patch drink only as much as the thirstiest species, however many there are. A
+  cactus needs no water until it's grown, even for its first bloom.
 - Plants die in proportion to the water that they lack. Flowers and young shrubs all die on half
   rations, while grown shrubs and cactuses seldom do. Nothing blooms on less than half its water.
 - Of new seed, a tenth goes to the tin. Half of the rest stays put, and half blows next door.
 - The estimate starts from a hunch about wild seed, which a sift or a waking replaces. After that,
   seedlings move it no further than it takes to account for them.
 - A comma counts as a space, so a thousand is typed as 1000, and "1,000" is refused.
-- An order for several patches is carried out in all of them or in none.
-- `wait 4` doesn't stop for thirsty plants.
+- A typed order for several patches is carried out in all of them or in none.
+- `every WHEN ORDER` adds a sow or water order to the end of a list of at most 20, and spends nothing
+  yet. WHEN is a season or `season`, and may follow `dry`, `ordinary` or `wet`.
+- `every`, `cancel`, `first` and `orders` reply with the list, as it was typed and numbered afresh,
+  and then the forecast. The forecast also ends the status, whose other lines ignore standing orders.
+- A mistake within a standing `sow` or `water` gets its usual reply, even if the list is full. Any
+  other bad `every` is shown an example. `orders` is refused if more words follow it.
+- Standing orders run just before a season passes, from the top down, and each works out its patches
+  and amounts from what the earlier ones left.
+- A standing order serves one patch at a time, in reading order. A patch gets its whole amount or is
+  skipped, and later patches and orders are still tried. One that needs nothing is neither.
+- A standing order gets a line in the news and the forecast only if it serves or skips a patch.
+- `wait 4` always passes its first season. It stops before any later one in which a standing order
+  would skip a patch, with none of that season's orders carried out. Other thirst doesn't stop it.
 - Quitting, or the end of the input, gives the score so far. Only a finished game reveals the soil.
