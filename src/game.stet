@@ -8,7 +8,7 @@ import ./guide
 import ./maps
 import ./news
 import ./notebook { Notebook }
-import ./orders { Chart, Order }
+import ./orders { Chart, Chore, Order }
 import ./patch { Story }
 import ./place { Place, all_places, patch_count }
 import ./sifting
@@ -83,8 +83,7 @@ fn Game.obey(edit self, order: Order) -> List<Text> {
   claim took_its_time(order, old self, self)
 
   // An order that names no patch, such as `water shade` on bare ground, costs nothing either.
-  claim if order is :sow(_, areas, _) | :water(areas, _)
-      and orders.places_in(areas, old @garden).is_empty() {
+  claim if order is :chore(chore) and orders.places_in(chore.areas, old @garden).is_empty() {
     identical(self, old self)
   }
 
@@ -92,8 +91,7 @@ fn Game.obey(edit self, order: Order) -> List<Text> {
   claim if order is :look(_) | :map(_) | :guide(_) | :help { identical(self, old self) }
 
   match order {
-    :sow(species, areas, count) => @sow(species, orders.places_in(areas, @garden), count)
-    :water(areas, dose) => @water(orders.places_in(areas, @garden), dose)
+    :chore(chore) => @do_chore(chore)
     :sift(place) => @sift(place)
     :look(place) => closeup.describe(@garden, @notebook, place)
     :wait(seasons) => @wait(seasons)
@@ -118,8 +116,16 @@ fn excuse(refusal: Refusal) -> Text {
   }
 }
 
-fn Game.sow(edit self, species: Species, places: [Place], count: Count) -> List<Text> {
+fn Game.do_chore(edit self, chore: Chore) -> List<Text> {
+  places = orders.places_in(chore.areas, @garden)
   if places.is_empty() { return [nowhere] }
+  match chore.task {
+    :sow(species, count) => @sow(species, places, count)
+    :water(dose) => @water(places, dose)
+  }
+}
+
+fn Game.sow(edit self, species: Species, places: [Place], count: Count) -> List<Text> {
   @garden.sow(species, places, count)
   @notebook.note_sowing(species, places, count)
   sown = "{count * places.size} {species.name} seed in {whereabouts(places)}"
@@ -127,7 +133,6 @@ fn Game.sow(edit self, species: Species, places: [Place], count: Count) -> List<
 }
 
 fn Game.water(edit self, places: [Place], dose: Dose) -> List<Text> {
-  if places.is_empty() { return [nowhere] }
   poured = @garden.water(places, dose)
   if poured == 0 and dose == :as_needed {
     return ["Nothing there is thirsty. To wake seed, give an amount: water C3 to 30"]

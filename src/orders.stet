@@ -12,9 +12,13 @@ pub type Chart = plants | water | seed(Species)
 // A way to name patches. The last two depend on what's growing when the order is given.
 pub type Area = block(List<Place>) | shade | growing(Species)
 
+// What to do in each patch.
+pub type Task = sow(Species, Amount) | water(Dose)
+
+pub data Chore { task: Task, areas: List<Area> }
+
 pub type Order =
-  | sow(Species, List<Area>, Amount)
-  | water(List<Area>, Dose)
+  | chore(Chore)
   | sift(Place)
   | look(Place)
   | wait(Amount)
@@ -49,8 +53,8 @@ pub fn parse(line: Str) -> Order? {
   verb = try words.first()
   rest = words[1..]
   match verb {
-    "sow" => parse_sow(rest)
-    "water" => parse_water(rest)
+    "sow" => :chore(parse_sow(rest))
+    "water" => :chore(parse_water(rest))
     "sift" => :sift(parse_place(only_word(rest, "sift C3")))
     "look" => :look(parse_place(only_word(rest, "look C3")))
     "wait" => :wait(if rest.is_empty() { 1 } else { parse_amount(only_word(rest, "wait 4")) })
@@ -68,13 +72,15 @@ fn only_word(words: [Str], example: Str) -> Str {
   word
 }
 
-fn parse_sow(words: [Str]) -> Order {
+fn parse_sow(words: [Str]) -> Chore {
   if words.size < 3 { fail Mistake.usage("sow poppy C3 40") }
   last = words.size - 1
-  :sow(parse_species(words[0]), parse_areas(words[1..last]), parse_amount(words[last]))
+  species = parse_species(words[0])
+  areas = parse_areas(words[1..last])
+  Chore { task: :sow(species, parse_amount(words[last])), areas }
 }
 
-fn parse_water(words: [Str]) -> Order {
+fn parse_water(words: [Str]) -> Chore {
   // An amount is the only word that doesn't begin with a letter.
   end = words.find_where(word => word == "to" or not word[0].is_letter()) else words.size
   usage = Mistake.usage("water C3 10, water C3 to 30, or just water C3")
@@ -86,7 +92,7 @@ fn parse_water(words: [Str]) -> Order {
     else => fail usage
   }
 
-  :water(parse_areas(words[..end]), dose)
+  Chore { task: :water(dose), areas: parse_areas(words[..end]) }
 }
 
 fn parse_chart(word: Str) -> Chart {

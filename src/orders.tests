@@ -1,16 +1,18 @@
 const c3 = Place { column: 2, row: 2 }
 const just_c3: List<Area> = [:block([c3])]
 
+fn chore(task: Task, areas: [Area]) -> Order { :chore(Chore { task, areas }) }
+
 fn watered(line: Str, garden: Garden = Garden(1)) -> Text {
-  some(:water(areas, _)) = parse(line) else panic("not a watering")
+  some(:chore(Chore { task: :water(_), areas })) = parse(line) else panic("not a watering")
   places_in(areas, garden).map(place => "{place}").join(" ")
 }
 
 test "each order" {
-  expect parse("sow poppy c3 40") == :sow(:poppy, just_c3, 40)
-  expect parse("water c3 10") == :water(just_c3, :exactly(10))
-  expect parse("water c3 to 30") == :water(just_c3, :up_to(30))
-  expect parse("water all") == :water([:block(all_places)], :as_needed)
+  expect parse("sow poppy c3 40") == chore(:sow(:poppy, 40), just_c3)
+  expect parse("water c3 10") == chore(:water(:exactly(10)), just_c3)
+  expect parse("water c3 to 30") == chore(:water(:up_to(30)), just_c3)
+  expect parse("water all") == chore(:water(:as_needed), [:block(all_places)])
   expect parse("sift c3") == :sift(c3)
   expect parse("look c3") == :look(c3)
   expect parse("wait") == :wait(1)
@@ -25,7 +27,7 @@ test "each order" {
 }
 
 test "case, spacing and shortened names don't matter" {
-  expect parse("  SOW\tSag  C3, 7 ") == :sow(:saguaro, just_c3, 7)
+  expect parse("  SOW\tSag  C3, 7 ") == chore(:sow(:saguaro, 7), just_c3)
   expect parse(each("", "  ", ",")) is none
 }
 
