@@ -11,6 +11,7 @@ import ./notebook { Notebook }
 import ./orders { Chart, Chore, Order }
 import ./patch { Story }
 import ./place { Place, all_places, patch_count }
+import ./routine { ListRefusal, Routine, most_orders }
 import ./sifting
 import ./species { Species }
 import ./wording { capitalized, listed, whereabouts, wrapped }
@@ -27,6 +28,7 @@ pub type Game {
   number: u32,
   garden: Garden,
   notebook: Notebook,
+  routine: Routine = Routine(),
   last_season: List<Story>,
   has_quit: Bool = false,
 }
@@ -68,7 +70,13 @@ pub fn Game.reply(edit self, line: Str) -> List<Text> {
 
   order = orders.parse(line) catch mistake { return [mistake.message()] }
   some(given) = order else return []
-  @obey(given) catch refusal { wrapped(excuse(refusal)) }
+  @obey(given) catch failure {
+    match failure {
+      Refusal(refusal) => wrapped(excuse(refusal))
+      ListRefusal(:full) => ["You can have only {most_orders} standing orders."]
+      ListRefusal(:no_such_order(number)) => ["There's no standing order {number}."]
+    }
+  }
 }
 
 // Whether time passed only as the order asked, up to the thirtieth year, and only `quit` quit.
@@ -88,10 +96,30 @@ fn Game.obey(edit self, order: Order) -> List<Text> {
   }
 
   // Looking and reading are free.
-  claim if order is :look(_) | :map(_) | :guide(_) | :help { identical(self, old self) }
+  claim if order is :look(_) | :map(_) | :guide(_) | :help | :orders { identical(self, old self) }
+
+  // Changing the standing orders spends nothing, and no other order changes them.
+  claim if order is :stand(_) | :cancel(_) | :first(_) {
+    identical(self, Game { ..old self, routine: @routine })
+  } else {
+    identical(@routine, old @routine)
+  }
 
   match order {
     :chore(chore) => @do_chore(chore)
+    :stand(standing) => {
+      @routine.add(standing)
+      @standing_orders()
+    }
+    :cancel(number) => {
+      _ = @routine.cancel(number)
+      @standing_orders()
+    }
+    :first(number) => {
+      @routine.put_first(number)
+      @standing_orders()
+    }
+    :orders => @standing_orders()
     :sift(place) => @sift(place)
     :look(place) => closeup.describe(@garden, @notebook, place)
     :wait(seasons) => @wait(seasons)
@@ -154,6 +182,8 @@ fn Game.stirrings(self, places: [Place], subject: Str) -> List<Text> {
   groups = names_by_places.map((ready, names) => "{listed(names)} in {whereabouts(ready)}")
   if groups.is_empty() { [] } else { wrapped("{subject} enough to wake any {groups.join("; ")}.") }
 }
+
+fn Game.standing_orders(self) -> List<Text> { @routine.listing() }
 
 fn Game.sift(edit self, place: Place) -> List<Text> {
   claim fails == (old @garden.sifts_left == 0)

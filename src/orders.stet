@@ -1,8 +1,10 @@
 // Reads a line that the player typed.
 import printf
+import ./calendar { Season }
 import ./garden { Dose, Garden }
 import ./place { Column, Place, Row, all_places }
 import ./species { Species }
+import ./weather { Outlook }
 
 // Far more than a barrel, a tin or a game can hold.
 pub type Amount = Int where 1 <= it <= 1_000_000
@@ -17,8 +19,15 @@ pub type Task = sow(Species, Amount) | water(Dose)
 
 pub data Chore { task: Task, areas: List<Area> }
 
+// With no outlook it stands for every year, and with no season for all four.
+pub data StandingOrder { outlook: Outlook?, season: Season?, chore: Chore, words: Text }
+
 pub type Order =
   | chore(Chore)
+  | stand(StandingOrder)
+  | cancel(Amount)
+  | first(Amount)
+  | orders
   | sift(Place)
   | look(Place)
   | wait(Amount)
@@ -55,6 +64,10 @@ pub fn parse(line: Str) -> Order? {
   match verb {
     "sow" => :chore(parse_sow(rest))
     "water" => :chore(parse_water(rest))
+    "every" => :stand(parse_every(rest))
+    "cancel" => :cancel(parse_amount(only_word(rest, "cancel 2")))
+    "first" => :first(parse_amount(only_word(rest, "first 2")))
+    "orders" => if rest.is_empty() { :orders } else { fail Mistake.usage("orders") }
     "sift" => :sift(parse_place(only_word(rest, "sift C3")))
     "look" => :look(parse_place(only_word(rest, "look C3")))
     "wait" => :wait(if rest.is_empty() { 1 } else { parse_amount(only_word(rest, "wait 4")) })
@@ -93,6 +106,22 @@ fn parse_water(words: [Str]) -> Chore {
   }
 
   Chore { task: :water(dose), areas: parse_areas(words[..end]) }
+}
+
+fn parse_every(words: [Str]) -> StandingOrder {
+  usage = Mistake.usage("every autumn water C3 to 30")
+  outlook = Outlook.from_name(words.first() else fail usage)
+  rest = if outlook is none { words } else { words[1..] }
+  [when, verb, ..] = rest else fail usage
+  season = Season.from_name(when)
+  if season is none and when != "season" { fail usage }
+  chore = match verb {
+    "sow" => parse_sow(rest[2..])
+    "water" => parse_water(rest[2..])
+    else => fail usage
+  }
+
+  StandingOrder { outlook, season, chore, words: "every {words.join(" ")}" }
 }
 
 fn parse_chart(word: Str) -> Chart {

@@ -26,6 +26,58 @@ test "each order" {
   expect parse("quit") == :quit
 }
 
+test "the orders that manage standing orders" {
+  expect parse("orders") == :orders
+  expect parse("cancel 2") == :cancel(2)
+  expect parse("first 1000000") == :first(1_000_000)
+  verb = each("cancel", "first")
+  expect parse("{verb} {each("", "1 2")}") fails :usage(example) and example == "{verb} 2"
+}
+
+test "a standing order has a time, and the same chore as when it's typed alone" {
+  years: List<(Str, Outlook?)> = [
+    ("", none),
+    ("dry ", :dry),
+    ("ordinary ", :ordinary),
+    ("wet ", :wet),
+  ]
+  seasons: List<(Str, Season?)> = [("season", none), ("autumn", :autumn), ("summer", :summer)]
+  (year, outlook) = each(years)
+  (when, season) = each(seasons)
+  alone = each("sow pop c3 shade 4", "water lupine", "water c3 to 30")
+  some(:chore(given)) = parse(alone) else panic("not a chore")
+  words = "every {year}{when} {alone}"
+  expect parse(words) == :stand(StandingOrder { outlook, season, chore: given, words })
+}
+
+fn complaint(line: Str) -> Text {
+  _ = parse(line) catch mistake { return mistake.message() }
+  panic("'{line}' was understood")
+}
+
+test "a mistake within a standing order gets the reply that it gets alone" {
+  alone = each("sow", "sow rose z9 0", "sow poppy z9 0", "sow poppy a1 0", "water", "water a1 to")
+  expect complaint("every wet spring {alone}") == complaint(alone)
+}
+
+test "any other bad standing order is shown an example" {
+  rest = each(
+    "",
+    "wet",
+    "wet season",
+    "water a1",
+    "aut water a1",
+    "monday water z9",
+    "autumn wet water a1",
+    "wet dry autumn water a1",
+    "autumn winter water a1",
+    "autumn sift z9",
+    "autumn dance",
+    "autumn every autumn water a1",
+  )
+  expect complaint("every {rest}") == "Write it like this: every autumn water C3 to 30"
+}
+
 test "case, spacing and shortened names don't matter" {
   expect parse("  SOW\tSag  C3, 7 ") == chore(:sow(:saguaro, 7), just_c3)
   expect parse(each("", "  ", ",")) is none
@@ -71,13 +123,21 @@ test "a patch has to be on the plot" {
 test "an amount has to be a sensible whole number" {
   word = each("0", "-5", "1.5", "1000001", "99999999999999999999")
   expect parse(
-    "{each("water a1", "water a1 to", "sow poppy a1", "wait")} {word}"
+    "{each("water a1", "water a1 to", "sow poppy a1", "wait", "cancel", "first")} {word}"
   ) fails :bad_amount(_)
 }
 
 test "missing or extra words are refused" {
-  line =
-    each("sow poppy a1", "water", "water 5", "water a1 to", "water a1 5 5", "sift a1 a2", "quit it")
+  line = each(
+    "sow poppy a1",
+    "water",
+    "water 5",
+    "water a1 to",
+    "water a1 5 5",
+    "sift a1 a2",
+    "quit it",
+    "orders 2",
+  )
   expect parse(line) fails :usage(_)
 }
 
@@ -86,6 +146,23 @@ test "an unknown word is shown without its control characters" {
 }
 
 test "no line crashes the parser" (verb: u8, rest: Text) {
-  verbs = ["", "sow", "sow poppy", "water", "sift", "look", "wait", "map", "guide"]
+  verbs = [
+    "",
+    "sow",
+    "sow poppy",
+    "water",
+    "sift",
+    "look",
+    "wait",
+    "map",
+    "guide",
+    "every",
+    "every wet",
+    "every season",
+    "every dry autumn water",
+    "cancel",
+    "first",
+    "orders",
+  ]
   _ = parse("{verbs[Int(verb) % verbs.size]} {rest}") catch _ { none }
 }

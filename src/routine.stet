@@ -1,0 +1,52 @@
+// The player's standing orders.
+import ./orders { Amount, StandingOrder }
+import ./wording { wrapped }
+
+pub const most_orders = 20
+
+pub type Routine { pub readonly orders: List<StandingOrder> = [] }
+  claim @orders.size <= most_orders
+
+pub type ListRefusal = full | no_such_order(Amount)
+
+pub fn Routine.new() -> Routine { Routine {} }
+
+pub fn Routine.add(edit self, take order: StandingOrder) {
+  claim fails == ((old @orders).size == 20)
+  claim identical(@orders, if fails { old @orders } else { old @orders + [order] })
+
+  if @orders.size == most_orders { fail ListRefusal.full }
+  @orders.push(order)
+}
+
+// The orders are numbered from 1. Returns the one that was removed.
+pub fn Routine.cancel(edit self, number: Amount) -> StandingOrder {
+  claim fails == (number > (old @orders).size)
+  claim if fails { identical(self, old self) }
+  claim if succeeds {
+    was = old @orders
+    identical(result, was[number - 1]) and identical(@orders, was[..number - 1] + was[number..])
+  }
+
+  if number > @orders.size { fail ListRefusal.no_such_order(number) }
+  @orders.remove(number - 1)
+}
+
+pub fn Routine.put_first(edit self, number: Amount) {
+  claim fails == (number > (old @orders).size)
+  claim if fails { identical(self, old self) }
+  claim if succeeds {
+    was = old @orders
+    identical(@orders, [was[number - 1]] + was[..number - 1] + was[number..])
+  }
+
+  order = @cancel(number)
+  @orders.insert(0, order)
+}
+
+pub fn Routine.listing(self) -> List<Text> {
+  if @orders.is_empty() { return ["No standing orders."] }
+  var lines = List<Text>()
+  for at, order in @orders { lines += wrapped("{at + 1}. {order.words}") }
+  lines
+}
