@@ -203,6 +203,7 @@ fn Game.wait(edit self, seasons: Count) -> List<Text> {
   for _ in 0..seasons {
     if @garden.is_over() { break }
     turn = @garden.turn()
+    lines += routine.report(@routine.carry_out(edit @garden, edit @notebook), :past)
     @last_season = @garden.pass_season()
     @notebook.note_season(@last_season)
     lines += news.report(turn, @last_season)

@@ -1,6 +1,10 @@
-// The player's standing orders.
-import ./orders { Amount, StandingOrder }
-import ./wording { wrapped }
+// The player's standing orders, and how they're carried out.
+import ./chance { Count }
+import ./garden { Garden }
+import ./notebook { Notebook }
+import ./orders { Amount, StandingOrder, Task, places_in }
+import ./place { Place }
+import ./wording { whereabouts, wrapped }
 
 pub const most_orders = 20
 
@@ -48,5 +52,81 @@ pub fn Routine.listing(self) -> List<Text> {
   if @orders.is_empty() { return ["No standing orders."] }
   var lines = List<Text>()
   for at, order in @orders { lines += wrapped("{at + 1}. {order.words}") }
+  lines
+}
+
+// What a standing order did in one season. It spends liters or seeds, as its task says.
+pub data Outcome { task: Task, spent: Count = 0, skipped: List<Place> = [] }
+
+// Returns an outcome for every order, even one that isn't due.
+pub fn Routine.carry_out(self, edit garden: Garden, edit notebook: Notebook) -> List<Outcome> {
+  require not garden.is_over()
+
+  var outcomes = List<Outcome>()
+  for order in @orders {
+    places = if is_due(order, garden) { places_in(order.chore.areas, garden) } else { [] }
+    outcomes.push(serve_each(order.chore.task, places, edit garden, edit notebook))
+  }
+
+  outcomes
+}
+
+fn is_due(order: StandingOrder, garden: Garden) -> Bool {
+  (order.season is none or order.season == garden.season())
+    and (order.outlook is none or order.outlook == garden.outlook())
+}
+
+fn serve_each(
+  task: Task,
+  places: [Place],
+  edit garden: Garden,
+  edit notebook: Notebook,
+) -> Outcome {
+  var outcome = Outcome { task }
+  for place in places {
+    spent = serve(task, place, edit garden, edit notebook) catch _ {
+      outcome.skipped.push(place)
+      continue
+    }
+
+    outcome.spent += spent
+  }
+
+  outcome
+}
+
+// Does what typing the order for this one patch would do, and returns how much that took.
+fn serve(task: Task, place: Place, edit garden: Garden, edit notebook: Notebook) -> Count {
+  match task {
+    :water(dose) => garden.water([place], dose)
+    :sow(species, count) => {
+      garden.sow(species, [place], count)
+      notebook.note_sowing(species, [place], count)
+      count
+    }
+  }
+}
+
+pub table Tense | pour: Str | sow: Str | skip: Str {
+  past          | "poured"  | "sowed"  | "skipped"
+}
+
+// Gives a line for each order that served or skipped a patch.
+pub fn report(outcomes: [Outcome], tense: Tense) -> List<Text> {
+  var lines = List<Text>()
+  for at, outcome in outcomes {
+    if outcome.spent == 0 and outcome.skipped.is_empty() { continue }
+    var deeds = match outcome.task {
+      :water(_) => "{tense.pour} {outcome.spent} L"
+      :sow(species, _) => "{tense.sow} {outcome.spent} {species.name} seed"
+    }
+
+    if not outcome.skipped.is_empty() {
+      deeds += ", and {tense.skip} {whereabouts(outcome.skipped)}"
+    }
+
+    lines.push("Order {at + 1} {deeds}.")
+  }
+
   lines
 }
