@@ -183,7 +183,11 @@ fn Game.stirrings(self, places: [Place], subject: Str) -> List<Text> {
   if groups.is_empty() { [] } else { wrapped("{subject} enough to wake any {groups.join("; ")}.") }
 }
 
-fn Game.standing_orders(self) -> List<Text> { @routine.listing() }
+fn Game.standing_orders(self) -> List<Text> { @routine.listing() + @forecast() }
+
+fn Game.forecast(self) -> List<Text> {
+  routine.report(@routine.forecast(@garden, @notebook), :future)
+}
 
 fn Game.sift(edit self, place: Place) -> List<Text> {
   claim fails == (old @garden.sifts_left == 0)
@@ -226,7 +230,7 @@ fn Game.overview(self) -> List<Text> {
   if @garden.is_over() { return lines }
 
   lines.push("")
-  lines + @status() + @stirrings(all_places, "The ground is wet") + @thirst_warning()
+  lines + @status() + @stirrings(all_places, "The ground is wet") + @thirst_warning() + @forecast()
 }
 
 fn Game.status(self) -> List<Text> {

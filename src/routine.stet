@@ -71,6 +71,14 @@ pub fn Routine.carry_out(self, edit garden: Garden, edit notebook: Notebook) -> 
   outcomes
 }
 
+// A rehearsal on copies, so that it can't differ from the real thing.
+pub fn Routine.forecast(self, garden: Garden, notebook: Notebook) -> List<Outcome> {
+  require not garden.is_over()
+
+  var trial_garden = copy garden, trial_notebook = copy notebook
+  @carry_out(edit trial_garden, edit trial_notebook)
+}
+
 fn is_due(order: StandingOrder, garden: Garden) -> Bool {
   (order.season is none or order.season == garden.season())
     and (order.outlook is none or order.outlook == garden.outlook())
@@ -107,8 +115,9 @@ fn serve(task: Task, place: Place, edit garden: Garden, edit notebook: Notebook)
   }
 }
 
-pub table Tense | pour: Str | sow: Str | skip: Str {
-  past          | "poured"  | "sowed"  | "skipped"
+pub table Tense | pour: Str   | sow: Str   | skip: Str {
+  past          | "poured"    | "sowed"    | "skipped"
+  future        | "will pour" | "will sow" | "skip"
 }
 
 // Gives a line for each order that served or skipped a patch.
