@@ -79,11 +79,21 @@ pub fn Game.reply(edit self, line: Str) -> List<Text> {
   }
 }
 
-// Whether time passed only as the order asked, up to the thirtieth year, and only `quit` quit.
+// Whether time passed only as the order asked, and only `quit` quit.
 spec fn took_its_time(order: Order, before: Game, after: Game) -> Bool {
   asked = if order is :wait(seasons) { seasons } else { 0 }
-  after.garden.seasons_passed == min(before.garden.seasons_passed + asked, 30 * 4)
-    and after.has_quit == (before.has_quit or order is :quit)
+  waited(asked, before, after) and after.has_quit == (before.has_quit or order is :quit)
+}
+
+// Whether that many seasons passed, up to the thirtieth year. After the first of them, standing
+// orders that would fall short may cut the wait short.
+spec fn waited(seasons: Int, before: Game, after: Game) -> Bool {
+  (start, now) = (before.garden.seasons_passed, after.garden.seasons_passed)
+  end = min(start + seasons, 30 * 4)
+  now == end
+    or (start < now < end
+      and not before.routine.orders.is_empty()
+      and after.routine.would_fall_short(after.garden, after.notebook))
 }
 
 fn Game.obey(edit self, order: Order) -> List<Text> {
@@ -201,11 +211,16 @@ fn Game.sift(edit self, place: Place) -> List<Text> {
 }
 
 fn Game.wait(edit self, seasons: Count) -> List<Text> {
-  claim @garden.seasons_passed == min(old @garden.seasons_passed + seasons, 30 * 4)
+  claim waited(seasons, old self, self)
 
   var lines = List<Text>()
-  for _ in 0..seasons {
+  for passed in 0..seasons {
     if @garden.is_over() { break }
+    if passed > 0 and @routine.would_fall_short(@garden, @notebook) {
+      lines.push("Stopped after {passed} of {seasons} seasons: standing orders would fall short.")
+      break
+    }
+
     turn = @garden.turn()
     lines += routine.report(@routine.carry_out(edit @garden, edit @notebook), :past)
     @last_season = @garden.pass_season()

@@ -79,6 +79,12 @@ pub fn Routine.forecast(self, garden: Garden, notebook: Notebook) -> List<Outcom
   @carry_out(edit trial_garden, edit trial_notebook)
 }
 
+pub fn Routine.would_fall_short(self, garden: Garden, notebook: Notebook) -> Bool {
+  require not garden.is_over()
+
+  @forecast(garden, notebook).any(outcome => not outcome.skipped.is_empty())
+}
+
 fn is_due(order: StandingOrder, garden: Garden) -> Bool {
   (order.season is none or order.season == garden.season())
     and (order.outlook is none or order.outlook == garden.outlook())
