@@ -15,6 +15,10 @@ pub fn help() -> List<Text> {
     sift C3            count the seed in a patch, up to {sifts_a_season} times a season
     look C3            see how a patch and its plants are doing
     wait               let the season pass (or 'wait 4' for a year)
+    every autumn ...   make a sow or water order stand, for whenever autumn passes
+                       (or 'every season ...', or 'every wet spring ...')
+    orders             list standing orders ('cancel 2' drops one, 'first 2' moves
+                       it to the top). They run in that order, after your own.
     map                show the plot ('map water' and 'map poppy' show more)
     guide              list what wakes each species ('guide poppy' tells all)
     quit               give up the garden. Games aren't saved.

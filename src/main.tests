@@ -34,3 +34,490 @@ test "a random plot can be played again by its number" with scenarios {
 test "a bad plot number is refused" with scenarios {
   with_game(() => expect run_command("--plot {each("-1", "x", "4294967296")}").exit_code == 2)
 }
+
+// The rest are the owner's examples of standing orders. This checks all that follows the opening.
+fn check_game(plot: u32, typed: [Str], expected: Str) {
+  with_game(() => {
+    played = run_command("--plot {plot}", input: typed.join("\n"))
+    expect played.exit_code == 0
+    expect played.stdout.cut_text(" L a patch.\n\n").1 == "{expected}\n\n"
+  })
+}
+
+test "a routine raises poppies from autumn to spring" with scenarios {
+  typed: List<Str> = [
+    "sow poppy C3:D3 50",
+    "every autumn water C3:D3 to 30",
+    "Every  SEASON water poppy",
+    "wait 3",
+    "sift C3",
+  ]
+  expected = """
+    You sow 100 poppy seed in C3 and D3. The tin has 100 left.
+
+    1. every autumn water c3:d3 to 30
+    Order 1 will pour 36 L.
+
+    1. every autumn water c3:d3 to 30
+    2. every season water poppy
+    Order 1 will pour 36 L.
+
+    Order 1 poured 36 L.
+    Autumn of year 1 passes.
+      Poppy: 61 seeds sprouted in C3 and D3.
+    Winter of year 1 passes. Nothing stirs.
+    Order 2 poured 30 L.
+    Spring of year 1 passes.
+      Poppy: BLOOMED in C3 and D3, with 40 blossoms.
+
+       A     B     C     D     E     F     G     H                  Buried  Tin
+    1  ^     ^     ^     ^     ^     .     .     .     poppy          637?  116
+    2  .     .     .     .     .     .     .     .     lupine         237?  100
+    3  .     .     P*    P*    .     ~     ~     .     datura         230?  100
+    4  ~     ~     ~     .     ~     .     .     ~     ghostflower    163?    0
+    5  .     .     .     ~     .     .     .     .     brittlebush     19?   40
+    6  .     .     .     .     .     ^     ^     .     creosote        15?   40
+       p young  P grown  * bloomed  ! thirsty          hedgehog        19?   40
+       x died   . sand   ~ wash     ^ rock             saguaro          0?   40
+
+    SUMMER, year 1 of 30. Barrel: 400 of 400 L. Sifts: 3. Blossoms: 40.
+    Ordinary year. This season's rain: 33 L a patch.
+    The ground is wet enough to wake any hedgehog in 8 patches.
+
+    You sift C3, count 64 poppy, 5 lupine, 5 datura and 2 hedgehog seed, and put it
+    all back.
+
+    After 3 seasons, plot 1 has had 40 blossoms.
+    Left alone, it would have had 0.
+    """
+  check_game(1, typed, expected)
+}
+
+test "a short barrel is shared out patch by patch" with scenarios {
+  typed: List<Str> = [
+    "water A1:H1 to 58",
+    "every autumn water H1:A1 to 58",
+    "every season water A5 2",
+    "every autumn water A2:G2 5",
+    "wait",
+    "look E1",
+    "look F1",
+  ]
+  expected = """
+    Nothing poured: that takes 388 L, and the barrel has 248.
+
+    1. every autumn water h1:a1 to 58
+    Order 1 will pour 246 L, and skip E1, G1 and H1.
+
+    1. every autumn water h1:a1 to 58
+    2. every season water a5 2
+    Order 1 will pour 246 L, and skip E1, G1 and H1.
+    Order 2 will pour 2 L.
+
+    1. every autumn water h1:a1 to 58
+    2. every season water a5 2
+    3. every autumn water a2:g2 5
+    Order 1 will pour 246 L, and skip E1, G1 and H1.
+    Order 2 will pour 2 L.
+    Order 3 will pour 0 L, and skip 7 patches.
+
+    Order 1 poured 246 L, and skipped E1, G1 and H1.
+    Order 2 poured 2 L.
+    Order 3 poured 0 L, and skipped 7 patches.
+    Autumn of year 1 passes.
+      Poppy: 2 seeds sprouted in D1 and F1.
+      Lupine: 27 seeds sprouted in 5 patches.
+      Datura: 5 seeds sprouted in D1 and F1.
+
+       A     B     C     D     E     F     G     H                  Buried  Tin
+    1  l     l     l     l     ^     d     .     .     poppy          436?  200
+    2  .     .     .     .     .     .     .     .     lupine         283?  100
+    3  .     .     .     .     .     ~     ~     .     datura         228?  100
+    4  ~     ~     ~     .     ~     .     .     ~     ghostflower    166?    0
+    5  .     .     .     ~     .     .     .     .     brittlebush     21?   40
+    6  .     .     .     .     .     ^     ^     .     creosote        16?   40
+       p young  P grown  * bloomed  ! thirsty          hedgehog        21?   40
+       x died   . sand   ~ wash     ^ rock             saguaro          0?   40
+
+    WINTER, year 1 of 30. Barrel: 64 of 400 L. Sifts: 3. Blossoms: 0.
+    Ordinary year. This season's rain: 16 L a patch.
+    Order 2 will pour 2 L.
+
+    E1 is rock, in full sun. It gets 70% of the rain.
+    Water: 11 L this season, 8 L last, and 3 L stored deep.
+    You'd guess that it holds 10 poppy, 5 lupine, 5 datura and 3 ghostflower seed.
+
+    F1 is sand, in full sun. It gets 100% of the rain.
+    Water: 16 L this season, 58 L last, and 23 L stored deep.
+      4 datura: This season will kill it.
+      1 lupine: 2 seasons from grown.
+      1 poppy: 1 season from grown.
+    You'd guess that it holds 1 poppy, 4 lupine, 7 datura and 3 ghostflower seed.
+
+    After 1 season, plot 1 has had 0 blossoms.
+    Left alone, it would have had 0.
+    """
+  check_game(1, typed, expected)
+}
+
+test "moving and canceling orders changes the forecast" with scenarios {
+  typed: List<Str> = [
+    "every autumn water C3 200",
+    "every autumn water D3, C3 to 100",
+    "first 2",
+    "water C3 50",
+    "orders",
+    "cancel 1",
+    "cancel 1",
+    "wait",
+  ]
+  expected = """
+    1. every autumn water c3 200
+    Order 1 will pour 200 L.
+
+    1. every autumn water c3 200
+    2. every autumn water d3 c3 to 100
+    Order 1 will pour 200 L.
+    Order 2 will pour 0 L, and skip D3.
+
+    1. every autumn water d3 c3 to 100
+    2. every autumn water c3 200
+    Order 1 will pour 176 L.
+    Order 2 will pour 0 L, and skip C3.
+
+    You pour 50 L. The barrel has 198 left.
+    That's enough to wake any poppy, lupine, datura, brittlebush and hedgehog in
+    C3.
+
+    1. every autumn water d3 c3 to 100
+    2. every autumn water c3 200
+    Order 1 will pour 126 L.
+    Order 2 will pour 0 L, and skip C3.
+
+    1. every autumn water c3 200
+    Order 1 will pour 0 L, and skip C3.
+
+    No standing orders.
+
+    Autumn of year 1 passes.
+      Poppy: 3 seeds sprouted in C3.
+      Lupine: 1 seed sprouted in C3.
+      Datura: 2 seeds sprouted in C3.
+      Hedgehog: 1 seed sprouted in C3.
+
+       A     B     C     D     E     F     G     H                  Buried  Tin
+    1  ^     ^     ^     ^     ^     .     .     .     poppy          477?  200
+    2  .     .     .     .     .     .     .     .     lupine         246?  100
+    3  .     .     hp    .     .     ~     ~     .     datura         243?  100
+    4  ~     ~     ~     .     ~     .     .     ~     ghostflower    166?    0
+    5  .     .     .     ~     .     .     .     .     brittlebush     21?   40
+    6  .     .     .     .     .     ^     ^     .     creosote        16?   40
+       p young  P grown  * bloomed  ! thirsty          hedgehog        25?   40
+       x died   . sand   ~ wash     ^ rock             saguaro          0?   40
+
+    WINTER, year 1 of 30. Barrel: 262 of 400 L. Sifts: 3. Blossoms: 0.
+    Ordinary year. This season's rain: 16 L a patch.
+
+    After 1 season, plot 1 has had 0 blossoms.
+    Left alone, it would have had 0.
+    """
+  check_game(1, typed, expected)
+}
+
+test "a wait stops when the barrel would run short" with scenarios {
+  typed: List<Str> = [
+    "every season water all",
+    "every autumn water A1 to 30",
+    "wait 8",
+    "first 2",
+    "wait",
+  ]
+  expected = """
+    1. every season water all
+
+    1. every season water all
+    2. every autumn water a1 to 30
+    Order 2 will pour 17 L.
+
+    Order 2 poured 17 L.
+    Autumn of year 1 passes.
+      Poppy: 1 seed sprouted in A1.
+    Winter of year 1 passes. Nothing stirs.
+    Order 1 poured 16 L.
+    Spring of year 1 passes.
+      Poppy: BLOOMED in A1, with 1 blossom.
+    Summer of year 1 passes.
+      Datura: 82 seeds sprouted in 24 patches.
+      Hedgehog: 4 seeds sprouted in B5, A6 and B6.
+    Stopped after 4 of 8 seasons: standing orders would fall short.
+
+       A     B     C     D     E     F     G     H                  Buried  Tin
+    1  ^     ^     ^     ^     .     ^     ^     ^     poppy          352?  200
+    2  .     d!    ^     ^     .     .     ^     ^     lupine         232?  100
+    3  d!    d!    ^     d!    d!    .     ^     .     datura         220?  100
+    4  d!    d!    d!    d!    d!    d!    .     .     ghostflower    161?    0
+    5  d!    hd!   d!    d!    d!    d!    d!    .     brittlebush     18?   40
+    6  h     hd!   d!    d!    d!    d!    d!    ~     creosote        15?   40
+       p young  P grown  * bloomed  ! thirsty          hedgehog        32?   40
+       x died   . sand   ~ wash     ^ rock             saguaro          0?   40
+
+    AUTUMN, year 2 of 30. Barrel: 400 of 400 L. Sifts: 3. Blossoms: 1.
+    Dry year. This season's rain: 12 L a patch.
+    Thirsty: 24 patches. 'water all' would take 414 L.
+    Order 1 will pour 395 L, and skip F6.
+    Order 2 will pour 0 L, and skip A1.
+
+    1. every autumn water a1 to 30
+    2. every season water all
+    Order 1 will pour 22 L.
+    Order 2 will pour 376 L, and skip E6 and F6.
+
+    Order 1 poured 22 L.
+    Order 2 poured 376 L, and skipped E6 and F6.
+    Autumn of year 2 passes.
+      Poppy: 28 seeds sprouted in 8 patches.
+      Datura: BLOOMED in 24 patches, with 136 blossoms.
+      Datura: 14 died of thirst, in E6 and F6.
+      Hedgehog: 3 scorched for want of a grown shrub's shade, in B5, A6 and B6.
+
+       A     B     C     D     E     F     G     H                  Buried  Tin
+    1  p!    ^     ^     ^     .     ^     ^     ^     poppy          239?  200
+    2  .     D*!   ^     ^     .     .     ^     ^     lupine         228?  100
+    3  D*    D*!   ^     D*!   D*!   .     ^     .     datura         458?  127
+    4  D*    D*    D*!   D*!   D*    D*    .     .     ghostflower    160?    0
+    5  D*    D*    D*    D*    D*    D*    D*!   .     brittlebush     17?   40
+    6  x     D*    D*    D*    D*    D*    D*    ~     creosote        14?   40
+       p young  P grown  * bloomed  ! thirsty          hedgehog        31?   40
+       x died   . sand   ~ wash     ^ rock             saguaro          0?   40
+
+    WINTER, year 2 of 30. Barrel: 50 of 400 L. Sifts: 3. Blossoms: 137.
+    Dry year. This season's rain: 12 L a patch.
+    Thirsty: 8 patches. 'water all' would take 86 L.
+    Order 2 will pour 50 L, and skip C4, D4 and G5.
+
+    After 5 seasons, plot 12 has had 137 blossoms.
+    Left alone, it would have had 20.
+    """
+  check_game(12, typed, expected)
+}
+
+test "a wait stops when the tin would run short" with scenarios {
+  typed: List<Str> = [
+    "every season sow creosote A1:C1 5",
+    "sift A1",
+    "wait 4",
+    "map creosote",
+    "wait 2",
+    "sift C1",
+  ]
+  expected = """
+    1. every season sow creosote a1:c1 5
+    Order 1 will sow 15 creosote seed.
+
+    You sift A1, count 5 lupine and 1 ghostflower seed, and put it all back.
+
+    Order 1 sowed 15 creosote seed.
+    Autumn of year 1 passes. Nothing stirs.
+    Order 1 sowed 15 creosote seed.
+    Winter of year 1 passes. Nothing stirs.
+    Stopped after 2 of 4 seasons: standing orders would fall short.
+
+       A     B     C     D     E     F     G     H                  Buried  Tin
+    1  ^     ^     ^     ^     ^     .     .     .     poppy          455?  200
+    2  .     .     .     .     .     .     .     .     lupine         242?  100
+    3  .     .     .     .     .     ~     ~     .     datura         232?  100
+    4  ~     ~     ~     .     ~     .     .     ~     ghostflower    162?    0
+    5  .     .     .     ~     .     .     .     .     brittlebush     20?   40
+    6  .     .     .     .     .     ^     ^     .     creosote        44?   10
+       p young  P grown  * bloomed  ! thirsty          hedgehog        20?   40
+       x died   . sand   ~ wash     ^ rock             saguaro          0?   40
+
+    SPRING, year 1 of 30. Barrel: 344 of 400 L. Sifts: 3. Blossoms: 0.
+    Ordinary year. This season's rain: 8 L a patch.
+    Order 1 will sow 10 creosote seed, and skip C1.
+
+    Your estimate of the buried creosote seed. Sift a patch to be sure.
+       A     B     C     D     E     F     G     H
+    1  10    10    10    .     .     .     .     .
+    2  .     .     .     .     .     .     .     .
+    3  .     .     .     .     .     .     .     .
+    4  .     .     .     .     .     .     .     .
+    5  .     .     .     .     .     .     .     .
+    6  .     .     .     .     .     .     .     .
+
+    Order 1 sowed 10 creosote seed, and skipped C1.
+    Spring of year 1 passes. Nothing stirs.
+    Stopped after 1 of 2 seasons: standing orders would fall short.
+
+       A     B     C     D     E     F     G     H                  Buried  Tin
+    1  ^     ^     ^     ^     ^     .     .     .     poppy          437?  200
+    2  .     .     .     .     .     .     .     .     lupine         237?  100
+    3  .     .     .     .     .     ~     ~     .     datura         225?  100
+    4  ~     ~     ~     .     ~     .     .     ~     ghostflower    161?    0
+    5  .     .     .     ~     .     .     .     .     brittlebush     19?   40
+    6  .     .     .     .     .     ^     ^     .     creosote        53?    0
+       p young  P grown  * bloomed  ! thirsty          hedgehog        19?   40
+       x died   . sand   ~ wash     ^ rock             saguaro          0?   40
+
+    SUMMER, year 1 of 30. Barrel: 400 of 400 L. Sifts: 3. Blossoms: 0.
+    Ordinary year. This season's rain: 33 L a patch.
+    The ground is wet enough to wake any hedgehog in 8 patches.
+    Order 1 will sow 0 creosote seed, and skip A1, B1 and C1.
+
+    You sift C1, count 12 lupine, 7 ghostflower and 10 creosote seed, and put it
+    all back.
+
+    After 3 seasons, plot 1 has had 0 blossoms.
+    Left alone, it would have had 0.
+    """
+  check_game(1, typed, expected)
+}
+
+test "an order can be for one kind of year" with scenarios {
+  typed: List<Str> = [
+    "every dry autumn water H1 to 30",
+    "every wet season water G1 5",
+    "every ordinary season water F1 1",
+    "every season water shade",
+    "wait 5",
+  ]
+  expected = """
+    1. every dry autumn water h1 to 30
+
+    1. every dry autumn water h1 to 30
+    2. every wet season water g1 5
+
+    1. every dry autumn water h1 to 30
+    2. every wet season water g1 5
+    3. every ordinary season water f1 1
+    Order 3 will pour 1 L.
+
+    1. every dry autumn water h1 to 30
+    2. every wet season water g1 5
+    3. every ordinary season water f1 1
+    4. every season water shade
+    Order 3 will pour 1 L.
+
+    Order 3 poured 1 L.
+    Autumn of year 1 passes. Nothing stirs.
+    Order 3 poured 1 L.
+    Winter of year 1 passes.
+      Poppy: 2 seeds sprouted in E4 and D5.
+    Order 3 poured 1 L.
+    Spring of year 1 passes.
+      Poppy: BLOOMED in E4 and D5, with 2 blossoms.
+    Order 3 poured 1 L.
+    Summer of year 1 passes.
+      Datura: 82 seeds sprouted in 21 patches.
+      Hedgehog: 3 seeds sprouted in B5, A6 and B6.
+    Order 1 poured 22 L.
+    Autumn of year 2 passes.
+      Poppy: 3 seeds sprouted in H1.
+      Datura: BLOOMED in 6 patches, with 12 blossoms.
+      Datura: 76 died of thirst, in 20 patches.
+      Hedgehog: 3 scorched for want of a grown shrub's shade, in B5, A6 and B6.
+
+       A     B     C     D     E     F     G     H                  Buried  Tin
+    1  ^     ^     ^     ^     .     ^     ^     p!    poppy          346?  200
+    2  .     x     ^     ^     .     .     ^     ^     lupine         228?  100
+    3  x     x     ^     x     x     .     ^     .     datura         232?  102
+    4  x     x     D*    x     x     x     .     .     ghostflower    160?    0
+    5  .     x     x     D*    D*    D*    .     .     brittlebush     17?   40
+    6  x     x     D*    x     D*    x     x     ~     creosote        14?   40
+       p young  P grown  * bloomed  ! thirsty          hedgehog        27?   40
+       x died   . sand   ~ wash     ^ rock             saguaro          0?   40
+
+    WINTER, year 2 of 30. Barrel: 400 of 400 L. Sifts: 3. Blossoms: 14.
+    Dry year. This season's rain: 12 L a patch.
+    Thirsty: H1. 'water all' would take 2 L.
+
+    After 5 seasons, plot 12 has had 14 blossoms.
+    Left alone, it would have had 20.
+    """
+  check_game(12, typed, expected)
+}
+
+test "bad standing orders are refused" with scenarios {
+  typed: List<Str> = [
+    "orders",
+    "every autumn",
+    "every monday water C3",
+    "every wet water C3",
+    "every autumn sift C3",
+    "every autumn water Z9",
+    "every autumn sow poppy C3",
+    "cancel 1",
+    "every winter water C3 10",
+    "first 7",
+    "cancel",
+    "cancel x",
+    "orders",
+    "map",
+  ]
+  expected = """
+    No standing orders.
+
+    Write it like this: every autumn water C3 to 30
+
+    Write it like this: every autumn water C3 to 30
+
+    Write it like this: every autumn water C3 to 30
+
+    Write it like this: every autumn water C3 to 30
+
+    'z9' isn't a patch. They run from A1 to H6.
+
+    Write it like this: sow poppy C3 40
+
+    There's no standing order 1.
+
+    1. every winter water c3 10
+
+    There's no standing order 7.
+
+    Write it like this: cancel 2
+
+    'x' isn't a whole number from 1 to a million.
+
+    1. every winter water c3 10
+
+       A     B     C     D     E     F     G     H                  Buried  Tin
+    1  ^     ^     ^     ^     ^     .     .     .     poppy          504?  200
+    2  .     .     .     .     .     .     .     .     lupine         252?  100
+    3  .     .     .     .     .     ~     ~     .     datura         252?  100
+    4  ~     ~     ~     .     ~     .     .     ~     ghostflower    168?    0
+    5  .     .     .     ~     .     .     .     .     brittlebush     22?   40
+    6  .     .     .     .     .     ^     ^     .     creosote        17?   40
+       p young  P grown  * bloomed  ! thirsty          hedgehog        22?   40
+       x died   . sand   ~ wash     ^ rock             saguaro          0?   40
+
+    AUTUMN, year 1 of 30. Barrel: 248 of 400 L. Sifts: 3. Blossoms: 0.
+    Ordinary year. This season's rain: 12 L a patch.
+
+    After 0 seasons, plot 1 has had 0 blossoms.
+    Left alone, it would have had 0.
+    """
+  check_game(1, typed, expected)
+}
+
+test "a twenty-first standing order is refused" with scenarios {
+  typed = List.filled_by(21, at => "every spring water A1 {at + 1}") + ["cancel 20"]
+  entries = List.filled_by(20, at => "{at + 1}. every spring water a1 {at + 1}")
+  var replies = List.filled_by(20, at => entries[..at + 1].join("\n"))
+  replies.push("You can have only 20 standing orders.")
+  replies.push(entries[..19].join("\n"))
+  replies.push("After 0 seasons, plot 1 has had 0 blossoms.\nLeft alone, it would have had 0.")
+  check_game(1, typed.map(line => line[..]), replies.join("\n\n"))
+}
+
+test "the opening's help tells of standing orders" with scenarios {
+  help = """
+    wait               let the season pass (or 'wait 4' for a year)
+    every autumn ...   make a sow or water order stand, for whenever autumn passes
+                       (or 'every season ...', or 'every wet spring ...')
+    orders             list standing orders ('cancel 2' drops one, 'first 2' moves
+                       it to the top). They run in that order, after your own.
+    map                show the plot ('map water' and 'map poppy' show more)
+    """
+  with_game(() => expect run_command("--plot 1").stdout.contains("\n{help}\n"))
+}
