@@ -115,12 +115,14 @@ fn parse_every(words: [Str]) -> StandingOrder {
   [when, verb, ..] = rest else fail usage
   season = Season.from_name(when)
   if season is none and when != "season" { fail usage }
-  chore = match verb {
+  var chore = match verb {
     "sow" => parse_sow(rest[2..])
     "water" => parse_water(rest[2..])
     else => fail usage
   }
 
+  // The areas are searched in every season, so repeats on a long line would slow the whole game.
+  chore.areas = Set.of(chore.areas).keys()
   StandingOrder { outlook, season, chore, words: "every {words.join(" ")}" }
 }
 

@@ -75,6 +75,7 @@ pub fn Routine.carry_out(self, edit garden: Garden, edit notebook: Notebook) -> 
 pub fn Routine.forecast(self, garden: Garden, notebook: Notebook) -> List<Outcome> {
   require not garden.is_over()
 
+  if @orders.is_empty() { return [] }
   var trial_garden = copy garden, trial_notebook = copy notebook
   @carry_out(edit trial_garden, edit trial_notebook)
 }
