@@ -1,0 +1,129 @@
+// Compares standing orders with a gardener who keeps the same list on paper, and types it out.
+import random
+import ./game { Game }
+import ./place { all_places }
+import ./species { Species }
+
+// `patches` is one word, and `amount` is whatever follows it. A watering has no `seed`.
+data Entry { year: Text, when: Text, seed: Text?, patches: Text, amount: Text }
+
+fn Entry.typed_for(self, patches: Str) -> Text {
+  verb = if @seed is some(seed) { "sow {seed}" } else { "water" }
+  "{verb} {patches} {@amount}"
+}
+
+fn Entry.names(self, place: Place, garden: Garden) -> Bool {
+  match @patches[..] {
+    "all" => true
+    "shade" => garden.patch(place).is_shaded()
+    "b2:a1" => place.column <= 1 and place.row <= 1
+    else => garden.patch(place).stands.any(stand => stand.species.name == @patches)
+  }
+}
+
+// Types each entry that's due, a patch at a time, and returns the lines that the news should have.
+fn type_out(entries: [Entry], edit game: Game) -> List<Text> {
+  var lines = List<Text>()
+  for at, entry in entries {
+    if entry.year != "" and entry.year != game.garden.outlook().name { continue }
+    if entry.when != "season" and entry.when != game.garden.season().name { continue }
+    var spent = 0, skipped = List<Place>()
+    for place in all_places {
+      if not entry.names(place, game.garden) { continue }
+      reply = game.reply(entry.typed_for("{place}"))[0]
+      match reply.words().list() {
+        ["You", _, amount, ..] => spent += amount.to_int() else panic("an amount follows the verb")
+        ["Nothing", "poured:" | "sown:", ..] => skipped.push(place)
+        else => expect reply.starts_with("Nothing there is") or reply.starts_with("It has had")
+      }
+    }
+
+    deed = if entry.seed is some(seed) { "sowed {spent} {seed} seed" } else { "poured {spent} L" }
+    if not skipped.is_empty() {
+      lines.push("Order {at + 1} {deed}, and skipped {whereabouts(skipped)}.")
+    } else if spent > 0 {
+      lines.push("Order {at + 1} {deed}.")
+    }
+  }
+
+  lines
+}
+
+// Returns the news that `wait` should give.
+fn wait_by_hand(entries: [Entry], seasons: Int, edit game: Game) -> List<Text> {
+  var news = List<Text>()
+  for passed in 0..seasons {
+    if game.is_finished() { break }
+    var tended = copy game
+    lines = type_out(entries, edit tended)
+    if passed > 0 and lines.any(line => line.contains("skipped")) {
+      news.push("Stopped after {passed} of {seasons} seasons: standing orders would fall short.")
+      break
+    }
+
+    news += lines + news_in(tended.reply("wait"))
+    game = tended
+  }
+
+  news
+}
+
+fn news_in(reply: [Text]) -> List<Text> {
+  copy reply[..reply.find("") else panic("a blank line follows the news")]
+}
+
+fn forecast_in(reply: [Text]) -> List<Text> { reply.filter(line => line.starts_with("Order ")) }
+
+fn as_forecast(line: Str) -> Text {
+  line.replace("poured", "will pour").replace("sowed", "will sow").replace("skipped", "skip")
+}
+
+fn one_of(words: [Str], edit whim: random.Rng) -> Text { words[whim.below(words.size)] }
+
+fn draw_entry(edit whim: random.Rng) -> Entry {
+  year = one_of(["", "", "", "dry", "ordinary", "wet"], edit whim)
+  when = one_of(["season", "season", "autumn", "winter", "spring", "summer"], edit whim)
+  patches = one_of(["all", "b2:a1", "b2:a1", "shade", "poppy", "brittlebush"], edit whim)
+  if whim.below(4) == 0 {
+    seed = one_of(["poppy", "lupine", "brittlebush", "saguaro"], edit whim)
+    return Entry { year, when, seed, patches, amount: "{whim.between(1, 9)}" }
+  }
+
+  amounts = ["", "{whim.between(1, 30)}", "to {whim.between(1, 65)}"]
+  Entry { year, when, seed: none, patches, amount: amounts[whim.below(3)] }
+}
+
+test "standing orders do what typing them would, and just what was forecast" {
+  number = u32(each(1..=12))
+  var game = Game(number)
+  var by_hand = Game(number)
+  var entries = List<Entry>()
+  var whim = random.new(number)
+  while not game.is_finished() {
+    entry = draw_entry(edit whim)
+    if entries.size <= whim.below(6) {
+      _ = game.reply("every {entry.year} {entry.when} {entry.typed_for(entry.patches)}")
+      entries.push(entry)
+    } else {
+      at = whim.below(entries.size)
+      verb = one_of(["cancel", "first"], edit whim)
+      _ = game.reply("{verb} {at + 1}")
+      moved = entries.remove(at)
+      if verb == "first" { entries.insert(0, moved) }
+      line = entry.typed_for(entry.patches)
+      expect game.reply(line) == by_hand.reply(line)
+    }
+
+    var trial = copy by_hand
+    forecast = type_out(entries, edit trial).map(line => as_forecast(line))
+    expect forecast_in(game.reply("orders")) == forecast
+    expect game.reply("map") == by_hand.reply("map") + forecast
+
+    seasons = whim.between(1, 4)
+    expect news_in(game.reply("wait {seasons}")) == wait_by_hand(entries, seasons, edit by_hand)
+    expect game.notebook == by_hand.notebook
+    expect game.garden.barrel == by_hand.garden.barrel
+    expect Species.all.all(kind => game.garden.in_tin(kind) == by_hand.garden.in_tin(kind))
+    expect all_places.all(place => game.garden.patch(place) == by_hand.garden.patch(place))
+  }
+}
