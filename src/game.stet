@@ -213,6 +213,12 @@ fn Game.sift(edit self, place: Place) -> List<Text> {
 fn Game.wait(edit self, seasons: Count) -> List<Text> {
   claim waited(seasons, old self, self)
 
+  // Only its first season can pass with a skip.
+  claim before Game.pass_season(game) {
+    game.garden.seasons_passed == old @garden.seasons_passed
+      or not game.routine.would_fall_short(game.garden, game.notebook)
+  }
+
   var lines = List<Text>()
   for passed in 0..seasons {
     if @garden.is_over() { break }
@@ -221,15 +227,19 @@ fn Game.wait(edit self, seasons: Count) -> List<Text> {
       break
     }
 
-    turn = @garden.turn()
-    lines += routine.report(@routine.carry_out(edit @garden, edit @notebook), :past)
-    @last_season = @garden.pass_season()
-    @notebook.note_season(@last_season)
-    lines += news.report(turn, @last_season)
+    lines += @pass_season()
   }
 
   lines.push("")
   lines + @overview()
+}
+
+fn Game.pass_season(edit self) -> List<Text> {
+  turn = @garden.turn()
+  outcomes = @routine.carry_out(edit @garden, edit @notebook)
+  @last_season = @garden.pass_season()
+  @notebook.note_season(@last_season)
+  routine.report(outcomes, :past) + news.report(turn, @last_season)
 }
 
 fn Game.draw(self, chart: Chart) -> List<Text> {

@@ -102,7 +102,7 @@ fn Garden.liters_for(self, place: Place, dose: Dose) -> Liters {
 }
 
 // What a dose comes to in one patch.
-spec fn Garden.due(self, place: Place, dose: Dose) -> Int {
+pub spec fn Garden.due(self, place: Place, dose: Dose) -> Int {
   patch = @patch(place)
   match dose {
     :exactly(liters) => liters

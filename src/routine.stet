@@ -62,6 +62,11 @@ pub data Outcome { task: Task, spent: Count = 0, skipped: List<Place> = [] }
 pub fn Routine.carry_out(self, edit garden: Garden, edit notebook: Notebook) -> List<Outcome> {
   require not garden.is_over()
 
+  claim result.size == @orders.size
+  claim if @orders.is_empty() {
+    identical(garden, old garden) and identical(notebook, old notebook)
+  }
+
   var outcomes = List<Outcome>()
   for order in @orders {
     places = if is_due(order, garden) { places_in(order.chore.areas, garden) } else { [] }
@@ -80,8 +85,18 @@ pub fn Routine.forecast(self, garden: Garden, notebook: Notebook) -> List<Outcom
   @carry_out(edit trial_garden, edit trial_notebook)
 }
 
+// Nothing calls this. It's here to state a rule about two calls.
+pub fn Routine.forecast_comes_true(self, edit garden: Garden, edit notebook: Notebook) -> Bool {
+  require not garden.is_over()
+  claim result
+
+  forecast = @forecast(garden, notebook)
+  @carry_out(edit garden, edit notebook) == forecast
+}
+
 pub fn Routine.would_fall_short(self, garden: Garden, notebook: Notebook) -> Bool {
   require not garden.is_over()
+  claim result == any outcome in @forecast(garden, notebook) { outcome.skipped.size > 0 }
 
   @forecast(garden, notebook).any(outcome => not outcome.skipped.is_empty())
 }
@@ -97,8 +112,42 @@ fn serve_each(
   edit garden: Garden,
   edit notebook: Notebook,
 ) -> Outcome {
+  proved require not garden.is_over()
+  proved require every place: Place { places.count_of(place) <= 1 }
+  claim garden.seasons_passed == old garden.seasons_passed
+  claim result.task == task and stock(task, garden) == stock(task, old garden) - result.spent
+
+  // A patch is skipped just when it needs more than the patches before it have left.
+  claim result.skipped == skipped_among(places, task, old garden)
+
+  // Each of the others gets its whole amount, and no other patch gets any.
+  claim every place: Place {
+    is_served = places.has(place) and not result.skipped.has(place)
+    held(task, place, garden)
+      == held(task, place, old garden) + if is_served { need(task, place, old garden) } else { 0 }
+  }
+
+  // No patch goes without while there's still enough for it.
+  claim every place in result.skipped { need(task, place, old garden) > stock(task, garden) }
+
   var outcome = Outcome { task }
-  for place in places {
+  for at, place in places {
+    invariant garden.seasons_passed == old garden.seasons_passed and outcome.task == task
+    invariant stock(task, garden) == stock(task, old garden) - outcome.spent
+    invariant stock(task, garden) == left_after(places[..at], task, old garden)
+    invariant outcome.skipped == skipped_among(places[..at], task, old garden)
+    invariant every each in outcome.skipped { need(task, each, old garden) > stock(task, garden) }
+    invariant every each in outcome.skipped { places[..at].has(each) }
+    invariant every each: Place {
+      places[..at].has(each) or need(task, each, garden) == need(task, each, old garden)
+    }
+
+    invariant every each: Place {
+      is_served = places[..at].has(each) and not outcome.skipped.has(each)
+      held(task, each, garden)
+        == held(task, each, old garden) + if is_served { need(task, each, old garden) } else { 0 }
+    }
+
     spent = serve(task, place, edit garden, edit notebook) catch _ {
       outcome.skipped.push(place)
       continue
@@ -110,8 +159,59 @@ fn serve_each(
   outcome
 }
 
+// What's in the barrel or the tin.
+spec fn stock(task: Task, garden: Garden) -> Int {
+  if task is :sow(species, _) { garden.in_tin(species) } else { garden.barrel }
+}
+
+// The water or the seed that a patch has.
+spec fn held(task: Task, place: Place, garden: Garden) -> Int {
+  patch = garden.patch(place)
+  if task is :sow(species, _) { patch.bank(species).buried } else { patch.soak }
+}
+
+spec fn need(task: Task, place: Place, garden: Garden) -> Int {
+  match task {
+    :sow(_, count) => count
+    :water(dose) => garden.due(place, dose)
+  }
+}
+
+spec fn left_after(places: [Place], task: Task, garden: Garden) -> Int {
+  last = places.last() else return stock(task, garden)
+  left = left_after(places[..places.size - 1], task, garden)
+  if need(task, last, garden) > left { left } else { left - need(task, last, garden) }
+}
+
+spec fn skipped_among(places: [Place], task: Task, garden: Garden) -> [Place] {
+  last = places.last() else return []
+  earlier = places[..places.size - 1]
+  skipped = skipped_among(earlier, task, garden)
+  if need(task, last, garden) > left_after(earlier, task, garden) {
+    skipped + [last]
+  } else {
+    skipped
+  }
+}
+
 // Does what typing the order for this one patch would do, and returns how much that took.
 fn serve(task: Task, place: Place, edit garden: Garden, edit notebook: Notebook) -> Count {
+  claim garden.seasons_passed == old garden.seasons_passed
+  claim fails == (need(task, place, old garden) > stock(task, old garden))
+  claim if fails {
+    identical(garden, old garden) and identical(notebook, old notebook)
+  }
+
+  claim if succeeds {
+    result == need(task, place, old garden)
+      and stock(task, garden) == stock(task, old garden) - result
+      and held(task, place, garden) == held(task, place, old garden) + result
+  }
+
+  claim every other: Place {
+    other == place or garden.patch(other) == (old garden).patch(other)
+  }
+
   match task {
     :water(dose) => garden.water([place], dose)
     :sow(species, count) => {
