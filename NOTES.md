@@ -1,7 +1,10 @@
 # Notes
 
 ## Open questions
-None.
+- Should a young plant give seed when it's pulled? The ticket for `pull` says that each plant does,
+  but SPEC.md and rule 3 say that only mature plants add new seed, and the ticket's cases pull only
+  grown ones. So rule 3 stands: a young plant is pulled and counted, but gives no seed. Otherwise one
+  saguaro seedling would give ten seeds, forty seasons early.
 
 ## Rules that must always hold
 1. A seed sprouts only when its species' cues are met, and then only about half, at most.
@@ -14,6 +17,8 @@ None.
 8. Standing orders leave the garden, the barrel, the tin and the estimate just as typing the same
    sowings and waterings would.
 9. The forecast is exactly what happens if I wait at once.
+10. A pull changes only those plants and the tin. Other plants, the water, the buried seed, my
+    estimate and my score stay as they were.
 
 ## Other rules
 The numbers for each species are in src/species.stet, and the game's `guide` prints them.
@@ -34,11 +39,18 @@ The numbers for each species are in src/species.stet, and the game's `guide` pri
   cactus needs no water until it's grown, even for its first bloom.
 - Plants die in proportion to the water that they lack. Flowers and young shrubs all die on half
   rations, while grown shrubs and cactuses seldom do. Nothing blooms on less than half its water.
-- Of new seed, a tenth goes to the tin. Half of the rest stays put, and half blows next door.
+- Of a bloom's seed, a tenth goes to the tin. Half of the rest stays put, and half blows next door.
 - The estimate starts from a hunch about wild seed, which a sift or a waking replaces. After that,
   seedlings move it no further than it takes to account for them.
 - A comma counts as a space, so a thousand is typed as 1000, and "1,000" is refused.
-- A typed order for several patches is carried out in all of them or in none.
+- A typed sowing or watering of several patches is carried out in all of them or in none.
+- `pull SPECIES PATCHES` removes every plant of that species there at once, and passes over patches
+  that have none. It takes no time or water, has no limit, and can't be a standing order.
+- Each pulled plant that's grown, as `look` tells it, puts all of its species' seeds in the tin, in
+  any season. If none was grown, the reply says "shake out 0 seed". Its numbers have no commas.
+- A pull's reply names only the patches where something was pulled. If there are none, even because
+  the words name no patch, it's "There's no poppy there to pull."
+- The news never mentions pulled plants, but the map still shows last season's blooms and deaths.
 - `every WHEN ORDER` adds a sow or water order to the end of a list of at most 20, and spends nothing
   yet. WHEN is a season or `season`, and may follow `dry`, `ordinary` or `wet`.
 - `every`, `cancel`, `first` and `orders` reply with the list, as it was typed and numbered afresh,
