@@ -40,18 +40,23 @@ pub type Garden {
   // Nothing changes the weather.
   claim every method { identical(@weather, old @weather) }
 
-  // Only the passing of a season wakes or loses seed, changes a plant or uses up time.
-  claim every method except [pass_season] {
+  // Only the passing of a season wakes or loses seed, changes a plant or uses up time. A pull takes
+  // plants away, and has its own claims.
+  claim every method except [pass_season, pull] {
     @seasons_passed == old @seasons_passed
       and every at, patch in @patches { is_undisturbed((old @patches)[at], patch) }
   }
 
-  // Nothing else that the player does makes seed, water or blossoms, or loses any.
+  // Nothing else that the player does makes water or blossoms, or loses any.
   claim every pub method except [pass_season] {
     @blossoms == old @blossoms
       and @barrel <= old @barrel
       and @barrel + @total_soak() == old @barrel + (old self).total_soak()
-      and every species: Species { @seed_ever(species) == (old self).seed_ever(species) }
+  }
+
+  // The same goes for seed, apart from what a pull shakes out.
+  claim every pub method except [pass_season, pull] {
+    every species: Species { @seed_ever(species) == (old self).seed_ever(species) }
   }
 
 // The same number always gives the same plot and the same weather.
@@ -181,6 +186,23 @@ pub fn Garden.sow(edit self, species: Species, places: [Place], count: Count) {
 
 spec fn Garden.seed_in_stock(self, species: Species) -> Int {
   @in_tin(species) + @patches.sum(patch => patch.bank(species).buried)
+}
+
+// What a pull came to, and the patches that had something to pull.
+pub data Haul { places: List<Place> = [], plants: Count = 0, seeds: Count = 0 }
+
+// Pulls up every plant of the species in the places, and shakes their seed into the tin.
+pub fn Garden.pull(edit self, species: Species, places: [Place]) -> Haul {
+  var haul = Haul {}
+  for place in places {
+    stand = @patches[place.index()].pull(species) else continue
+    haul.places.push(place)
+    haul.plants += stand.count
+    haul.seeds += stand.seed_if_pulled()
+  }
+
+  @tin[Int(species)] += haul.seeds
+  haul
 }
 
 // How many seeds of each species lay in a patch, in the order of `Species.all`.

@@ -81,6 +81,22 @@ test "poppies woken in autumn and kept watered bloom in spring" {
   expect garden.pass_season()[0].fates.has(Fate { species: :poppy, blossoms: 20, seeds: 80 })
 }
 
+test "a pull counts the young with the grown, but only the grown give seed" {
+  var garden = Garden(1)
+  beds = all_places[..2]
+  for bed in beds {
+    garden.sow(:poppy, [bed], 100)
+    _ = garden.water(beds, :as_needed)
+    _ = garden.water([bed], :up_to(30))
+    _ = garden.pass_season()
+  }
+
+  expect beds.map(bed => garden.patch(bed).stands[0].is_grown()) == [true, false]
+  expect garden.pull(:poppy, all_places[..3]) == Haul { places: beds, plants: 40, seeds: 80 }
+  expect garden.in_tin(:poppy) == 80
+  expect garden.pull(:poppy, beds) == Haul {}
+}
+
 test "a sample shows what was sown in that patch, and not in the next" {
   var garden = Garden(1)
   garden.sow(:saguaro, [all_places[9]], 7)

@@ -38,7 +38,7 @@ pub type Patch {
   claim @banks.size == Species.all.size
   claim every at, bank in @banks { Int(bank.species) == at }
   claim are_well_spaced(@stands)
-  claim every method except [pass_season] { is_undisturbed(old self, self) }
+  claim every method except [pass_season, pull] { is_undisturbed(old self, self) }
 
 // Whether every stand has plants, no species has two stands, and no form is over its room.
 spec fn are_well_spaced(stands: [Stand]) -> Bool {
@@ -78,6 +78,12 @@ pub fn Patch.buried(self) -> List<Count> {
 pub fn Patch.bury(edit self, species: Species, count: Count) { @banks[Int(species)].bury(count) }
 pub fn Patch.catch_rain(edit self, rain: Liters) { @soak += rain * @ground.catches / 100 }
 pub fn Patch.pour(edit self, liters: Liters) { @soak += liters }
+
+// Takes out the species' stand, if it has one here.
+pub fn Patch.pull(edit self, species: Species) -> Stand? {
+  at = try @stands.find_where(stand => stand.species == species)
+  @stands.remove(at)
+}
 
 pub fn Patch.is_shaded(self) -> Bool {
   claim result == any stand in @stands {

@@ -145,3 +145,27 @@ test "flowers together drink only as much as the thirstiest" {
   _ = patch.pass(:winter, 24 + 10)
   expect patch.stored == 4
 }
+
+test "a pull takes one species, and leaves the others in their order" {
+  poppies = Stand { species: :poppy, count: 7 }
+  var patch = patch_with([poppies, grown(:creosote), grown(:lupine)])
+  expect patch.pull(:datura) is none
+  expect patch.pull(:poppy) == poppies
+  expect patch == patch_with([grown(:creosote), grown(:lupine)])
+}
+
+test "a pulled shrub's room and light are free in the same season" {
+  var patch = patch_with([grown(:creosote)])
+  patch.bury(:poppy, 20)
+  patch.bury(:brittlebush, 20)
+  _ = patch.pull(:creosote)
+  expect patch.shortfall(:autumn) == 0
+  _ = patch.pass(:autumn, 35)
+  expect patch.growing() == [(:brittlebush, 1), (:poppy, 9)]
+}
+
+test "a young cactus dies once its nurse is pulled, however well it's watered" {
+  var patch = patch_with([grown(:creosote), Stand { species: :saguaro, count: 1, age: 39 }])
+  _ = patch.pull(:creosote)
+  expect patch.pass(:summer, 100).fates == [Fate { species: :saguaro, died: 1, cause: :no_shade }]
+}

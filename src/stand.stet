@@ -37,6 +37,11 @@ pub fn Stand.thirst(self) -> Liters {
   if @needs_shade() { 0 } else { @species.thirst }
 }
 
+// Only plants that reach maturity add new seed, so the young have none to shake out.
+pub fn Stand.seed_if_pulled(self) -> Count {
+  if @is_grown() { @count * @species.seeds } else { 0 }
+}
+
 // Returns what will kill the whole stand in this season, however much water it gets.
 pub fn Stand.doom(self, season: Season, is_shaded: Bool) -> Death? {
   claim (result is not none) == is_doomed(self, season, is_shaded)

@@ -78,3 +78,19 @@ test "frost kills datura, heat kills the other flowers, and no season kills the 
   expect (live_through(edit stand, season, is_shaded: true).died == 1)
     == (species.form == :flower and season == deadly)
 }
+
+test "a pulled plant gives its seed from the season that it's grown, and not before" {
+  (species, age, seeds) = each(
+    (Species.poppy, 1, 4),
+    (Species.lupine, 2, 6),
+    (Species.datura, 1, 4),
+    (Species.ghostflower, 1, 4),
+    (Species.brittlebush, 4, 8),
+    (Species.creosote, 8, 5),
+    (Species.hedgehog, 12, 6),
+    (Species.saguaro, 40, 10),
+  )
+  expect Stand { species, count: 1, age: age - 1 }.seed_if_pulled() == 0
+  expect Stand { species, count: 1, age }.seed_if_pulled() == seeds
+  expect Stand { species, count: 3, age: age + 1 }.seed_if_pulled() == 3 * seeds
+}
