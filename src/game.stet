@@ -117,6 +117,7 @@ fn Game.obey(edit self, order: Order) -> List<Text> {
 
   match order {
     :chore(chore) => @do_chore(chore)
+    :pull(species, areas) => @pull(species, orders.places_in(areas, @garden))
     :stand(standing) => {
       @routine.add(standing)
       @standing_orders()
@@ -178,6 +179,14 @@ fn Game.water(edit self, places: [Place], dose: Dose) -> List<Text> {
 
   if poured == 0 { return ["It has had that much already."] }
   ["You pour {poured} L. The barrel has {@garden.barrel} left."] + @stirrings(places, "That's")
+}
+
+fn Game.pull(edit self, species: Species, places: [Place]) -> List<Text> {
+  haul = @garden.pull(species, places)
+  if haul.places.is_empty() { return ["There's no {species.name} there to pull."] }
+  pulled = "{haul.plants} {species.name} in {whereabouts(haul.places)}"
+  in_tin = @garden.in_tin(species)
+  wrapped("You pull {pulled}, and shake out {haul.seeds} seed. The tin has {in_tin}.")
 }
 
 // Says which species could wake, and not whether any of their seed is really there.

@@ -24,6 +24,7 @@ pub data StandingOrder { outlook: Outlook?, season: Season?, chore: Chore, words
 
 pub type Order =
   | chore(Chore)
+  | pull(Species, List<Area>)
   | stand(StandingOrder)
   | cancel(Amount)
   | first(Amount)
@@ -64,6 +65,7 @@ pub fn parse(line: Str) -> Order? {
   match verb {
     "sow" => :chore(parse_sow(rest))
     "water" => :chore(parse_water(rest))
+    "pull" => parse_pull(rest)
     "every" => :stand(parse_every(rest))
     "cancel" => :cancel(parse_amount(only_word(rest, "cancel 2")))
     "first" => :first(parse_amount(only_word(rest, "first 2")))
@@ -106,6 +108,11 @@ fn parse_water(words: [Str]) -> Chore {
   }
 
   Chore { task: :water(dose), areas: parse_areas(words[..end]) }
+}
+
+fn parse_pull(words: [Str]) -> Order {
+  if words.size < 2 { fail Mistake.usage("pull poppy C3") }
+  :pull(parse_species(words[0]), parse_areas(words[1..]))
 }
 
 fn parse_every(words: [Str]) -> StandingOrder {

@@ -13,6 +13,8 @@ test "each order" {
   expect parse("water c3 10") == chore(:water(:exactly(10)), just_c3)
   expect parse("water c3 to 30") == chore(:water(:up_to(30)), just_c3)
   expect parse("water all") == chore(:water(:as_needed), [:block(all_places)])
+  expect parse("pull poppy c3") == :pull(:poppy, just_c3)
+  expect parse("pull hed shade sag") == :pull(:hedgehog, [:shade, :growing(:saguaro)])
   expect parse("sift c3") == :sift(c3)
   expect parse("look c3") == :look(c3)
   expect parse("wait") == :wait(1)
@@ -72,10 +74,18 @@ test "any other bad standing order is shown an example" {
     "wet dry autumn water a1",
     "autumn winter water a1",
     "autumn sift z9",
+    "autumn pull poppy c3",
     "autumn dance",
     "autumn every autumn water a1",
   )
   expect complaint("every {rest}") == "Write it like this: every autumn water C3 to 30"
+}
+
+test "a bad pull is told of its first mistake" {
+  expect complaint("pull {each("", "poppy", "c3", "poppy ,")}")
+    == "Write it like this: pull poppy C3"
+  expect parse("pull rose z9") fails :bad_species("rose")
+  expect parse("pull poppy c3 5") fails :bad_place("5")
 }
 
 test "case, spacing and shortened names don't matter" {
@@ -151,6 +161,8 @@ test "no line crashes the parser" (verb: u8, rest: Text) {
     "sow",
     "sow poppy",
     "water",
+    "pull",
+    "pull poppy",
     "sift",
     "look",
     "wait",
