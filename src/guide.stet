@@ -12,6 +12,7 @@ pub fn help() -> List<Text> {
     water C3 to 30     top up this season's rain to 30 liters
     water C3 10        pour 10 liters on each patch named
     water all          give thirsty plants just what they lack
+    pull poppy C3      pull up those plants, and shake their seed into your tin
     sift C3            count the seed in a patch, up to {sifts_a_season} times a season
     look C3            see how a patch and its plants are doing
     wait               let the season pass (or 'wait 4' for a year)
@@ -23,10 +24,10 @@ pub fn help() -> List<Text> {
     guide              list what wakes each species ('guide poppy' tells all)
     quit               give up the garden. Games aren't saved.
 
-    In place of C3, sow and water also take 'A1 C3', 'A1:C3', 'all', 'shade', or a
-    species for the patches where it's growing, as in 'water creosote'.
+    In place of C3, sow, water and pull also take 'A1 C3', 'A1:C3', 'all', 'shade',
+    or a species for the patches where it's growing, as in 'water creosote'.
     Each season, its rain falls first. Add to it if you dare, and then wait.
-    Every blossom scores, and {percent_gathered}% of all new seed goes to your tin.
+    Every blossom scores, and {percent_gathered}% of a bloom's seed goes to your tin.
     """
   text.lines().map(line => Text(line))
 }

@@ -31,3 +31,14 @@ if awk 'length > 79' out | grep .; then exit 1; fi
 grep -q "isn't a species" out
 grep -q '^You pour 48 L' out
 grep -q '^After thirty years' out
+
+# So are a very long pull, and any number of pulls in one season.
+{
+  printf '%s\n' 'sow poppy c3:d3 50' 'water c3:d3 to 30' 'wait 2'
+  printf 'pull poppy '
+  yes 'shade poppy' | head -n 50000 | tr '\n' ' '
+  printf '\n'
+  yes 'pull poppy all' | head -n 10000
+} | "$PROGRAM" --plot 1 > out
+grep -q '^You pull 40 poppy in C3 and D3, and shake out 160 seed\. The tin has 260\.$' out
+test "$(grep -c "^There's no poppy there to pull" out)" = 10000
