@@ -3,7 +3,7 @@ import ./calendar { year_of, years }
 import ./chance { Count }
 import ./closeup
 import ./ending
-import ./garden { Dose, Garden, Refusal, barrel_liters }
+import ./garden { Dose, Garden, Refusal, barrel_liters, is_pulled }
 import ./guide
 import ./maps
 import ./news
@@ -107,6 +107,15 @@ fn Game.obey(edit self, order: Order) -> List<Text> {
 
   // Looking and reading are free.
   claim if order is :look(_) | :map(_) | :guide(_) | :help | :orders { identical(self, old self) }
+
+  // A pull changes only those plants and the tin, and no other order pulls anything.
+  claim if order is :pull(species, areas) {
+    succeeds
+      and is_pulled(species, orders.places_in(areas, old @garden), old @garden, @garden)
+      and identical(self, Game { ..old self, garden: @garden })
+  } else {
+    Garden.pull never called
+  }
 
   // Changing the standing orders spends nothing, and no other order changes them.
   claim if order is :stand(_) | :cancel(_) | :first(_) {

@@ -3,8 +3,8 @@ import random
 import ./calendar { Season, Turn, season_of, seasons_a_game }
 import ./chance { Count, share_of }
 import ./patch {
-  Patch, Story, has_mature, is_undisturbed, plants_are_accounted_for, plants_fared_fairly,
-  seed_left_fairly, stored_fairly, tells_of_sprouting,
+  Patch, Story, has_mature, is_cleared_of, is_undisturbed, plants_are_accounted_for,
+  plants_fared_fairly, seed_left_fairly, stored_fairly, tells_of_sprouting,
 }
 import ./place { Place, all_places, patch_count }
 import ./species { Liters, Species }
@@ -193,6 +193,21 @@ pub data Haul { places: List<Place> = [], plants: Count = 0, seeds: Count = 0 }
 
 // Pulls up every plant of the species in the places, and shakes their seed into the tin.
 pub fn Garden.pull(edit self, species: Species, places: [Place]) -> Haul {
+  claim is_pulled(species, places, old self, self)
+
+  // It tells of just what went.
+  claim result.plants == (old self).standing(species) - @standing(species)
+  claim result.seeds == @in_tin(species) - (old self).in_tin(species)
+  claim every place: Place {
+    result.places.has(place)
+      == (places.has(place) and (old self).patch(place).standing(species) > 0)
+  }
+
+  // Seedlings can't be turned into seed.
+  claim @seed_ever(species) == (old self).seed_ever(species) or any patch in old @patches {
+    any stand in patch.stands { stand.species == species and stand.age >= species.matures_at }
+  }
+
   var haul = Haul {}
   for place in places {
     stand = @patches[place.index()].pull(species) else continue
@@ -204,6 +219,26 @@ pub fn Garden.pull(edit self, species: Species, places: [Place]) -> Haul {
   @tin[Int(species)] += haul.seeds
   haul
 }
+
+// Whether the species is gone from just those places, the tin has gained the seed of each mature
+// plant that went, and nothing else has changed.
+pub spec fn is_pulled(species: Species, places: [Place], before: Garden, after: Garden) -> Bool {
+  seeds = (before.grown(species) - after.grown(species)) * species.seeds
+  (every place: Place {
+    (was, now) = (before.patch(place), after.patch(place))
+    if places.has(place) { is_cleared_of(species, was, now) } else { now == was }
+  })
+    and (every kind: Species {
+      after.in_tin(kind) == before.in_tin(kind) + if kind == species { seeds } else { 0 }
+    })
+    and identical(after, Garden { ..before, tin: after.tin, patches: after.patches })
+}
+
+spec fn Garden.standing(self, species: Species) -> Int {
+  @patches.sum(patch => patch.standing(species))
+}
+
+spec fn Garden.grown(self, species: Species) -> Int { @patches.sum(patch => patch.grown(species)) }
 
 // How many seeds of each species lay in a patch, in the order of `Species.all`.
 pub data Sample { place: Place, seeds: List<Count> }

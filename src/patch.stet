@@ -81,8 +81,37 @@ pub fn Patch.pour(edit self, liters: Liters) { @soak += liters }
 
 // Takes out the species' stand, if it has one here.
 pub fn Patch.pull(edit self, species: Species) -> Stand? {
+  claim is_cleared_of(species, old self, self)
+  claim result == (old @stands).first_where(stand => stand.species == species)
+  claim (old self).standing(species) == if result is some(stand) { stand.count } else { 0 }
+  claim (old self).grown(species)
+    == if result is some(stand) and stand.age >= species.matures_at { stand.count } else { 0 }
+  claim @standing(species) == 0 and @grown(species) == 0
+
   at = try @stands.find_where(stand => stand.species == species)
   @stands.remove(at)
+}
+
+// Whether that species' plants are gone, and all else in the patch is as it was.
+pub spec fn is_cleared_of(species: Species, before: Patch, after: Patch) -> Bool {
+  after.stands == before.stands.filter(stand => stand.species != species)
+    and after.banks == before.banks
+    and (after.ground, after.soak, after.last_soak, after.stored)
+      == (before.ground, before.soak, before.last_soak, before.stored)
+}
+
+// How many plants of the species it has.
+pub spec fn Patch.standing(self, species: Species) -> Int {
+  @stands.sum(stand => if stand.species == species { stand.count } else { 0 })
+}
+
+// How many of those are mature.
+pub spec fn Patch.grown(self, species: Species) -> Int {
+  @stands.sum(stand => if stand.species == species and stand.age >= species.matures_at {
+    stand.count
+  } else {
+    0
+  })
 }
 
 pub fn Patch.is_shaded(self) -> Bool {
