@@ -482,3 +482,37 @@ test "in every season of a busy game, a pull changes only those plants and the t
     _ = game.reply("wait")
   }
 }
+
+// Poppies stand in A2:C2, with lupine in B2 and datura in C2.
+fn mixed_row() -> Game {
+  var game = Game(1)
+  for line in ["poppy a2:c2 20", "lupine b2 10", "datura c2 10"] { _ = game.reply("sow {line}") }
+
+  for line in ["water a2:c2 to 45", "wait"] { _ = game.reply(line) }
+  game
+}
+
+const patch_words: List<Text> = ["a2", "b1:b2", "all", "shade"]
+const other_species: List<Text> = ["lupine", "dat", "saguaro"]
+
+test "just the orders that mix another species with patches are refused, at no cost" {
+  before = mixed_row()
+  form = each("pull poppy _", "sow poppy _ 1", "every season sow poppy _ 1")
+  choices = patch_words + other_species + ["pop", ""]
+  for first in choices {
+    for second in choices {
+      for third in choices {
+        words: List<Text> = [first, second, third]
+        var game = copy before
+        reply = game.reply(form.replace("_", words.join(" ")))
+        is_refused = reply == ["One species at a time: don't mix another in with the patches."]
+        if words.any(word => patch_words.has(word)) and words.any(word => other_species.has(word)) {
+          expect all_places.all(place => game.garden.patch(place) == before.garden.patch(place))
+          expect game.overview() == before.overview() and is_refused
+        } else {
+          expect not is_refused
+        }
+      }
+    }
+  }
+}

@@ -58,6 +58,8 @@ fn quoted(word: Str) -> Text { "'{printf.replace_control_chars(word)}'" }
 
 // Returns none for a blank line. Case doesn't matter, and a comma counts as a space.
 pub fn parse(line: Str) -> Order? {
+  claim if succeeds and result is some(order) { is_unambiguous(order) }
+
   plain = line.lower_ascii().replace(",", " ")
   words = plain.words().list()
   verb = try words.first()
@@ -80,6 +82,25 @@ pub fn parse(line: Str) -> Order? {
     "quit" => if rest.is_empty() { :quit } else { fail Mistake.usage("quit") }
     else => fail Mistake.unknown_order(verb)
   }
+}
+
+// Whether the order can't be taken for one that sows or pulls two species in the same patches.
+spec fn is_unambiguous(order: Order) -> Bool {
+  match order {
+    :pull(species, areas) => are_unmixed(species, areas)
+    :chore(chore) | :stand(StandingOrder { chore, .. }) => if chore.task is :sow(species, _) {
+      are_unmixed(species, chore.areas)
+    } else {
+      true
+    }
+    else => true
+  }
+}
+
+// Whether the patches are all named by what grows there, or no other species is named.
+spec fn are_unmixed(species: Species, areas: [Area]) -> Bool {
+  (every area in areas { area is :growing(_) })
+    or (every area in areas { area is not :growing(_) or area == :growing(species) })
 }
 
 fn only_word(words: [Str], example: Str) -> Str {
