@@ -44,6 +44,8 @@ The numbers for each species are in src/species.stet, and the game's `guide` pri
   seedlings move it no further than it takes to account for them.
 - A comma counts as a space, so a thousand is typed as 1000, and "1,000" is refused.
 - A typed sowing or watering of several patches is carried out in all of them or in none.
+- A mix of another species with the patches is refused for its words alone, whatever is growing or
+  in the tin. A bad species, patch or amount gets its own reply instead.
 - `pull SPECIES PATCHES` removes every plant of that species there at once, and passes over patches
   that have none. It takes no time or water, has no limit, and can't be a standing order.
 - Each pulled plant that's grown, as `look` tells it, puts all of its species' seeds in the tin, in

@@ -43,6 +43,7 @@ pub type Mistake =
   | bad_species(Text)
   | bad_place(Text)
   | bad_amount(Text)
+  | mixed_species
 
 pub fn Mistake.message(self) -> Text {
   match self {
@@ -51,6 +52,7 @@ pub fn Mistake.message(self) -> Text {
     :bad_species(word) => "{quoted(word)} isn't a species. Try 'guide'."
     :bad_place(word) => "{quoted(word)} isn't a patch. They run from A1 to H6."
     :bad_amount(word) => "{quoted(word)} isn't a whole number from 1 to a million."
+    :mixed_species => "One species at a time: don't mix another in with the patches."
   }
 }
 
@@ -113,7 +115,9 @@ fn parse_sow(words: [Str]) -> Chore {
   last = words.size - 1
   species = parse_species(words[0])
   areas = parse_areas(words[1..last])
-  Chore { task: :sow(species, parse_amount(words[last])), areas }
+  count = parse_amount(words[last])
+  if mixes_species(species, areas) { fail Mistake.mixed_species }
+  Chore { task: :sow(species, count), areas }
 }
 
 fn parse_water(words: [Str]) -> Chore {
@@ -133,7 +137,16 @@ fn parse_water(words: [Str]) -> Chore {
 
 fn parse_pull(words: [Str]) -> Order {
   if words.size < 2 { fail Mistake.usage("pull poppy C3") }
-  :pull(parse_species(words[0]), parse_areas(words[1..]))
+  species = parse_species(words[0])
+  areas = parse_areas(words[1..])
+  if mixes_species(species, areas) { fail Mistake.mixed_species }
+  :pull(species, areas)
+}
+
+// `pull poppy, lupine C3` reads as two species in C3, but would pull poppies wherever lupine grows.
+fn mixes_species(species: Species, areas: [Area]) -> Bool {
+  areas.any(area => area is :growing(other) and other != species)
+    and areas.any(area => area is :block(_) | :shade)
 }
 
 fn parse_every(words: [Str]) -> StandingOrder {

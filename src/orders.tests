@@ -14,7 +14,8 @@ test "each order" {
   expect parse("water c3 to 30") == chore(:water(:up_to(30)), just_c3)
   expect parse("water all") == chore(:water(:as_needed), [:block(all_places)])
   expect parse("pull poppy c3") == :pull(:poppy, just_c3)
-  expect parse("pull hed shade sag") == :pull(:hedgehog, [:shade, :growing(:saguaro)])
+  expect parse("pull hed shade hed") == :pull(:hedgehog, [:shade, :growing(:hedgehog)])
+  expect parse("pull hed cre sag") == :pull(:hedgehog, [:growing(:creosote), :growing(:saguaro)])
   expect parse("sift c3") == :sift(c3)
   expect parse("look c3") == :look(c3)
   expect parse("wait") == :wait(1)
@@ -86,6 +87,20 @@ test "a bad pull is told of its first mistake" {
     == "Write it like this: pull poppy C3"
   expect parse("pull rose z9") fails :bad_species("rose")
   expect parse("pull poppy c3 5") fails :bad_place("5")
+}
+
+test "a bad species, patch or amount is told of before a mix of species" {
+  expect parse("pull rose lupine c3") fails :bad_species("rose")
+  expect parse("pull poppy lupine c3 z9") fails :bad_place("z9")
+  sow = each("sow", "every wet spring sow")
+  expect parse("{sow} rose lupine c3 5") fails :bad_species("rose")
+  expect parse("{sow} poppy lupine c3 z9 5") fails :bad_place("z9")
+  expect parse("{sow} poppy lupine c3 0") fails :bad_amount("0")
+  expect parse("{sow} poppy lupine c3 5") fails :mixed_species
+}
+
+test "a watering may mix species and patches" {
+  expect parse("{each("", "every season ")}water poppy lupine c3 shade 5") is not none
 }
 
 test "case, spacing and shortened names don't matter" {
