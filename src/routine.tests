@@ -127,3 +127,41 @@ test "standing orders do what typing them would, and just what was forecast" {
     expect all_places.all(place => game.garden.patch(place) == by_hand.garden.patch(place))
   }
 }
+
+// Whether the reply's warnings cover all of these places for the species, by name or by number.
+fn warns_of(reply: [Text], species: Species, places: [Place]) -> Bool {
+  text = reply.join(" ")
+  var unnamed = copy places, counted = 0
+  for warning in text.split_text(" enough to wake any ").list()[1..] {
+    for group in warning.cut('.').0.split(';') {
+      (names, some(patches)) = group.cut_text(" in ") else panic("a warning says where")
+      if not names.contains(species.name) { continue }
+      unnamed.retain(place => not patches.contains("{place}"))
+      if patches.trim_suffix(" patches").to_int() is some(count) { counted += count }
+    }
+  }
+
+  unnamed.size <= counted
+}
+
+test "no seed sprouts that neither the status nor the forecast warned of" {
+  number = u32(each(1..=12))
+  var game = Game(number), whim = random.new(number)
+  while not game.is_finished() {
+    entry = draw_entry(edit whim)
+    _ = game.reply("cancel {whim.between(1, 8)}")
+    _ = game.reply("every {entry.year} {entry.when} {entry.typed_for(entry.patches)}")
+    _ = game.reply(draw_entry(edit whim).typed_for("a1"))
+    _ = game.reply("pull {Species.all[whim.below(Species.all.size)].name} b2")
+    status = game.reply("map")
+    before = copy game.garden
+    _ = game.reply("wait")
+    for species in Species.all {
+      woken = all_places.filter(place => {
+        game.garden.patch(place).bank(species).sprouted > before.patch(place).bank(species).sprouted
+      })
+
+      expect warns_of(status, species, woken)
+    }
+  }
+}
