@@ -19,6 +19,7 @@
 9. The forecast is exactly what happens if I wait at once.
 10. A pull changes only those plants and the tin. Other plants, the water, the buried seed, my
     estimate and my score stay as they were.
+11. If I wait one season at once, no seed sprouts that neither the status nor the forecast warned of.
 
 ## Other rules
 The numbers for each species are in src/species.stet, and the game's `guide` prints them.
@@ -64,6 +65,8 @@ The numbers for each species are in src/species.stet, and the game's `guide` pri
 - A standing order serves one patch at a time, in reading order. A patch gets its whole amount or is
   skipped, and later patches and orders are still tried. One that needs nothing is neither.
 - A standing order gets a line in the news and the forecast only if it serves or skips a patch.
+- The forecast's "enough to wake" covers just the patches that the list will pour at least a liter
+  on, as they'll be once all of it has run. It's left out if nothing could wake there.
 - `wait 4` always passes its first season. It stops before any later one in which a standing order
   would skip a patch, with none of that season's orders carried out. Other thirst doesn't stop it.
 - Quitting, or the end of the input, gives the score so far. Only a finished game reveals the soil.

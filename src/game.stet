@@ -3,7 +3,7 @@ import ./calendar { year_of, years }
 import ./chance { Count }
 import ./closeup
 import ./ending
-import ./garden { Dose, Garden, Refusal, barrel_liters, is_pulled }
+import ./garden { Dose, Garden, Refusal, Stirring, barrel_liters, is_pulled }
 import ./guide
 import ./maps
 import ./news
@@ -187,7 +187,8 @@ fn Game.water(edit self, places: [Place], dose: Dose) -> List<Text> {
   }
 
   if poured == 0 { return ["It has had that much already."] }
-  ["You pour {poured} L. The barrel has {@garden.barrel} left."] + @stirrings(places, "That's")
+  ["You pour {poured} L. The barrel has {@garden.barrel} left."]
+    + wake_warning("That's", @garden.stirrings(places))
 }
 
 fn Game.pull(edit self, species: Species, places: [Place]) -> List<Text> {
@@ -198,13 +199,10 @@ fn Game.pull(edit self, species: Species, places: [Place]) -> List<Text> {
   wrapped("You pull {pulled}, and shake out {haul.seeds} seed. The tin has {in_tin}.")
 }
 
-// Says which species could wake, and not whether any of their seed is really there.
-fn Game.stirrings(self, places: [Place], subject: Str) -> List<Text> {
-  season = @garden.season()
+fn wake_warning(subject: Str, stirrings: [Stirring]) -> List<Text> {
   var names_by_places = Map<List<Place>, List<Text>>()
-  for species in Species.all {
-    ready = places.filter(place => @garden.patch(place).could_wake(species, season))
-    if not ready.is_empty() { names_by_places.get_or_insert(ready, []).push(species.name) }
+  for stirring in stirrings {
+    names_by_places.get_or_insert(stirring.places, []).push(stirring.species.name)
   }
 
   groups = names_by_places.map((ready, names) => "{listed(names)} in {whereabouts(ready)}")
@@ -214,7 +212,9 @@ fn Game.stirrings(self, places: [Place], subject: Str) -> List<Text> {
 fn Game.standing_orders(self) -> List<Text> { @routine.listing() + @forecast() }
 
 fn Game.forecast(self) -> List<Text> {
-  routine.report(@routine.forecast(@garden, @notebook), :future)
+  forecast = @routine.forecast(@garden, @notebook)
+  routine.report(forecast.outcomes, :future)
+    + wake_warning("Standing orders will pour", forecast.stirrings)
 }
 
 fn Game.sift(edit self, place: Place) -> List<Text> {
@@ -273,7 +273,8 @@ fn Game.overview(self) -> List<Text> {
   if @garden.is_over() { return lines }
 
   lines.push("")
-  lines + @status() + @stirrings(all_places, "The ground is wet") + @thirst_warning() + @forecast()
+  lines += @status() + wake_warning("The ground is wet", @garden.stirrings(all_places))
+  lines + @thirst_warning() + @forecast()
 }
 
 fn Game.status(self) -> List<Text> {

@@ -216,7 +216,7 @@ fn check_stirrings(edit game: Game, places: [Place]) {
   before = copy game
   _ = game.reply("wait")
   for place in places {
-    told = before.stirrings([place], "It's").join(" ")
+    told = wake_warning("It's", before.garden.stirrings([place])).join(" ")
     sproutings = game.last_season[place.index()].sproutings
     is_thirsty = before.garden.patch(place).shortfall(before.garden.season()) > 0
     for species in Species.all {
@@ -364,6 +364,8 @@ test "the list ends with the forecast, which follows what's done by hand" {
     "2. every autumn water c3:d3 100",
     "Order 1 will sow 80 lupine seed, and skip C1.",
     "Order 2 will pour 100 L, and skip D3.",
+    "Standing orders will pour enough to wake any poppy, lupine, datura, brittlebush",
+    "and hedgehog in C3.",
   ]
 }
 
@@ -371,7 +373,10 @@ test "the forecast ends the status, whose other lines describe the garden as it 
   lines: List<Str> = ["sow poppy c3:d3 50", "water c3:d3 to 30", "wait 2"]
   routine: List<Str> = ["every spring water all", "every spring water a1 to 60"]
   expect after(lines + routine + ["map"])
-    == after(lines + ["map"]) + "\nOrder 1 will pour 30 L.\nOrder 2 will pour 55 L."
+    == after(lines + ["map"])
+      + "\nOrder 1 will pour 30 L.\nOrder 2 will pour 55 L."
+      + "\nStanding orders will pour enough to wake any poppy, lupine, datura, brittlebush"
+      + "\nand hedgehog in A1."
 }
 
 test "a finished game has no forecast" {

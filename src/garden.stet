@@ -88,6 +88,21 @@ pub fn Garden.outlook(self) -> Outlook { @weather.outlook(@turn()) }
 pub fn Garden.patch(self, place: Place) -> read Patch { @patches[place.index()] }
 pub fn Garden.in_tin(self, species: Species) -> Count { @tin[Int(species)] }
 
+// Where a species could wake in this season, whether or not any of its seed is really there.
+pub data Stirring { species: Species, places: List<Place> }
+
+// Leaves out a species that could wake in none of the places.
+pub fn Garden.stirrings(self, places: [Place]) -> List<Stirring> {
+  season = @season()
+  var stirrings = List<Stirring>()
+  for species in Species.all {
+    ready = places.filter(place => @patch(place).could_wake(species, season))
+    if not ready.is_empty() { stirrings.push(Stirring { species, places: ready }) }
+  }
+
+  stirrings
+}
+
 // How much to give each patch.
 pub type Dose = exactly(Liters) | up_to(Liters) | as_needed
 

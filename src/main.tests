@@ -57,10 +57,12 @@ test "a routine raises poppies from autumn to spring" with scenarios {
 
     1. every autumn water c3:d3 to 30
     Order 1 will pour 36 L.
+    Standing orders will pour enough to wake any poppy in C3 and D3.
 
     1. every autumn water c3:d3 to 30
     2. every season water poppy
     Order 1 will pour 36 L.
+    Standing orders will pour enough to wake any poppy in C3 and D3.
 
     Order 1 poured 36 L.
     Autumn of year 1 passes.
@@ -108,11 +110,15 @@ test "a short barrel is shared out patch by patch" with scenarios {
 
     1. every autumn water h1:a1 to 58
     Order 1 will pour 246 L, and skip E1, G1 and H1.
+    Standing orders will pour enough to wake any poppy, lupine, datura, brittlebush
+    and hedgehog in 5 patches.
 
     1. every autumn water h1:a1 to 58
     2. every season water a5 2
     Order 1 will pour 246 L, and skip E1, G1 and H1.
     Order 2 will pour 2 L.
+    Standing orders will pour enough to wake any poppy, lupine, datura, brittlebush
+    and hedgehog in 5 patches.
 
     1. every autumn water h1:a1 to 58
     2. every season water a5 2
@@ -120,6 +126,8 @@ test "a short barrel is shared out patch by patch" with scenarios {
     Order 1 will pour 246 L, and skip E1, G1 and H1.
     Order 2 will pour 2 L.
     Order 3 will pour 0 L, and skip 7 patches.
+    Standing orders will pour enough to wake any poppy, lupine, datura, brittlebush
+    and hedgehog in 5 patches.
 
     Order 1 poured 246 L, and skipped E1, G1 and H1.
     Order 2 poured 2 L.
@@ -174,16 +182,22 @@ test "moving and canceling orders changes the forecast" with scenarios {
   expected = """
     1. every autumn water c3 200
     Order 1 will pour 200 L.
+    Standing orders will pour enough to wake any poppy, lupine, datura, brittlebush
+    and hedgehog in C3.
 
     1. every autumn water c3 200
     2. every autumn water d3 c3 to 100
     Order 1 will pour 200 L.
     Order 2 will pour 0 L, and skip D3.
+    Standing orders will pour enough to wake any poppy, lupine, datura, brittlebush
+    and hedgehog in C3.
 
     1. every autumn water d3 c3 to 100
     2. every autumn water c3 200
     Order 1 will pour 176 L.
     Order 2 will pour 0 L, and skip C3.
+    Standing orders will pour enough to wake any poppy, lupine, datura, brittlebush
+    and hedgehog in C3 and D3.
 
     You pour 50 L. The barrel has 198 left.
     That's enough to wake any poppy, lupine, datura, brittlebush and hedgehog in
@@ -193,6 +207,8 @@ test "moving and canceling orders changes the forecast" with scenarios {
     2. every autumn water c3 200
     Order 1 will pour 126 L.
     Order 2 will pour 0 L, and skip C3.
+    Standing orders will pour enough to wake any poppy, lupine, datura, brittlebush
+    and hedgehog in C3 and D3.
 
     1. every autumn water c3 200
     Order 1 will pour 0 L, and skip C3.
@@ -238,6 +254,7 @@ test "a wait stops when the barrel would run short" with scenarios {
     1. every season water all
     2. every autumn water a1 to 30
     Order 2 will pour 17 L.
+    Standing orders will pour enough to wake any poppy in A1.
 
     Order 2 poured 17 L.
     Autumn of year 1 passes.
@@ -266,11 +283,13 @@ test "a wait stops when the barrel would run short" with scenarios {
     Thirsty: 24 patches. 'water all' would take 414 L.
     Order 1 will pour 395 L, and skip F6.
     Order 2 will pour 0 L, and skip A1.
+    Standing orders will pour enough to wake any poppy in 16 patches.
 
     1. every autumn water a1 to 30
     2. every season water all
     Order 1 will pour 22 L.
     Order 2 will pour 376 L, and skip E6 and F6.
+    Standing orders will pour enough to wake any poppy in 16 patches.
 
     Order 1 poured 22 L.
     Order 2 poured 376 L, and skipped E6 and F6.

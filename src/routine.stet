@@ -1,9 +1,9 @@
 // The player's standing orders, and how they're carried out.
 import ./chance { Count }
-import ./garden { Garden }
+import ./garden { Garden, Stirring }
 import ./notebook { Notebook }
 import ./orders { Amount, StandingOrder, Task, places_in }
-import ./place { Place }
+import ./place { Place, all_places }
 import ./wording { whereabouts, wrapped }
 
 pub const most_orders = 20
@@ -76,13 +76,18 @@ pub fn Routine.carry_out(self, edit garden: Garden, edit notebook: Notebook) -> 
   outcomes
 }
 
+// What each order will do, and what could then wake in the patches that the list has poured on.
+pub data Forecast { outcomes: List<Outcome> = [], stirrings: List<Stirring> = [] }
+
 // A rehearsal on copies, so that it can't differ from the real thing.
-pub fn Routine.forecast(self, garden: Garden, notebook: Notebook) -> List<Outcome> {
+pub fn Routine.forecast(self, garden: Garden, notebook: Notebook) -> Forecast {
   require not garden.is_over()
 
-  if @orders.is_empty() { return [] }
+  if @orders.is_empty() { return Forecast {} }
   var trial_garden = copy garden, trial_notebook = copy notebook
-  @carry_out(edit trial_garden, edit trial_notebook)
+  outcomes = @carry_out(edit trial_garden, edit trial_notebook)
+  watered = all_places.filter(place => trial_garden.patch(place).soak > garden.patch(place).soak)
+  Forecast { outcomes, stirrings: trial_garden.stirrings(watered) }
 }
 
 // Nothing calls this. It's here to state a rule about two calls.
@@ -91,14 +96,14 @@ pub fn Routine.forecast_comes_true(self, edit garden: Garden, edit notebook: Not
   claim result
 
   forecast = @forecast(garden, notebook)
-  @carry_out(edit garden, edit notebook) == forecast
+  @carry_out(edit garden, edit notebook) == forecast.outcomes
 }
 
 pub fn Routine.would_fall_short(self, garden: Garden, notebook: Notebook) -> Bool {
   require not garden.is_over()
-  claim result == any outcome in @forecast(garden, notebook) { outcome.skipped.size > 0 }
+  claim result == any outcome in @forecast(garden, notebook).outcomes { outcome.skipped.size > 0 }
 
-  @forecast(garden, notebook).any(outcome => not outcome.skipped.is_empty())
+  @forecast(garden, notebook).outcomes.any(outcome => not outcome.skipped.is_empty())
 }
 
 fn is_due(order: StandingOrder, garden: Garden) -> Bool {

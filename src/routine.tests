@@ -3,6 +3,7 @@ import random
 import ./game { Game }
 import ./place { all_places }
 import ./species { Species }
+import ./wording { listed }
 
 // `patches` is one word, and `amount` is whatever follows it. A watering has no `seed`.
 data Entry { year: Text, when: Text, seed: Text?, patches: Text, amount: Text }
@@ -21,9 +22,10 @@ fn Entry.names(self, place: Place, garden: Garden) -> Bool {
   }
 }
 
-// Types each entry that's due, a patch at a time, and returns the lines that the news should have.
-fn type_out(entries: [Entry], edit game: Game) -> List<Text> {
-  var lines = List<Text>()
+// Types each entry that's due, a patch at a time. Returns the lines that the news should have, and
+// the patches that were poured on.
+fn type_out(entries: [Entry], edit game: Game) -> (List<Text>, List<Place>) {
+  var lines = List<Text>(), watered = List<Place>()
   for at, entry in entries {
     if entry.year != "" and entry.year != game.garden.outlook().name { continue }
     if entry.when != "season" and entry.when != game.garden.season().name { continue }
@@ -31,6 +33,7 @@ fn type_out(entries: [Entry], edit game: Game) -> List<Text> {
     for place in all_places {
       if not entry.names(place, game.garden) { continue }
       reply = game.reply(entry.typed_for("{place}"))[0]
+      if reply.starts_with("You pour") { watered.push(place) }
       match reply.words().list() {
         ["You", _, amount, ..] => spent += amount.to_int() else panic("an amount follows the verb")
         ["Nothing", "poured:" | "sown:", ..] => skipped.push(place)
@@ -46,7 +49,7 @@ fn type_out(entries: [Entry], edit game: Game) -> List<Text> {
     }
   }
 
-  lines
+  (lines, watered)
 }
 
 // Returns the news that `wait` should give.
@@ -55,7 +58,7 @@ fn wait_by_hand(entries: [Entry], seasons: Int, edit game: Game) -> List<Text> {
   for passed in 0..seasons {
     if game.is_finished() { break }
     var tended = copy game
-    lines = type_out(entries, edit tended)
+    (lines, _) = type_out(entries, edit tended)
     if passed > 0 and lines.any(line => line.contains("skipped")) {
       news.push("Stopped after {passed} of {seasons} seasons: standing orders would fall short.")
       break
@@ -72,10 +75,23 @@ fn news_in(reply: [Text]) -> List<Text> {
   copy reply[..reply.find("") else panic("a blank line follows the news")]
 }
 
-fn forecast_in(reply: [Text]) -> List<Text> { reply.filter(line => line.starts_with("Order ")) }
-
 fn as_forecast(line: Str) -> Text {
   line.replace("poured", "will pour").replace("sowed", "will sow").replace("skipped", "skip")
+}
+
+// The sentence that should end the forecast, for a garden in which the list has been typed out.
+fn warning_for(watered: [Place], garden: Garden) -> List<Text> {
+  ready = Species.all.map(species => all_places.filter(place => {
+    watered.has(place) and garden.patch(place).could_wake(species, garden.season())
+  }))
+
+  groups = Set.of(ready).keys().filter(places => not places.is_empty()).map(places => {
+    together = Species.all.filter(species => ready[Int(species)] == places)
+    "{listed(together.map(species => Text(species.name)))} in {whereabouts(places)}"
+  })
+
+  if groups.is_empty() { return [] }
+  wrapped("Standing orders will pour enough to wake any {groups.join("; ")}.")
 }
 
 fn one_of(words: [Str], edit whim: random.Rng) -> Text { words[whim.below(words.size)] }
@@ -115,8 +131,9 @@ test "standing orders do what typing them would, and just what was forecast" {
     }
 
     var trial = copy by_hand
-    forecast = type_out(entries, edit trial).map(line => as_forecast(line))
-    expect forecast_in(game.reply("orders")) == forecast
+    (news, watered) = type_out(entries, edit trial)
+    forecast = news.map(line => as_forecast(line)) + warning_for(watered, trial.garden)
+    expect game.reply("orders") == game.routine.listing() + forecast
     expect game.reply("map") == by_hand.reply("map") + forecast
 
     seasons = whim.between(1, 4)
