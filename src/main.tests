@@ -1109,3 +1109,46 @@ test "the forecast's warning covers just the patches that standing orders pour o
     """
   check_game(1, typed, expected)
 }
+
+fn check_ending(plot: u32, typed: [Str], expected: Str) {
+  with_game(() => {
+    played = run_command("--plot {plot}", input: typed.join("\n"))
+    expect played.exit_code == 0
+    expect played.stdout.trim_end().split_text("\n\n").last() == expected
+  })
+}
+
+test "one seed isn't blamed for the luck that follows it" with scenarios {
+  expected = """
+    After thirty years, plot 82 has had 3,148 blossoms.
+    Left alone, it would have had 3,587.
+    Really still asleep in the ground: 3,773 poppy, 17 lupine, 9 datura, 40
+    ghostflower, 14 brittlebush and 1 creosote seed.
+    The desert hardly noticed you.
+    """
+  check_ending(82, ["sow poppy A1 1", "water A1 to 30", "wait 120"], expected)
+}
+
+const spring_soaks: List<Text> = ["wait 2", "every spring water A3:H3 to 30", "wait 120"]
+
+test "a loss of 499 is hardly noticed" with scenarios {
+  expected = """
+    After thirty years, plot 2720 has had 831 blossoms.
+    Left alone, it would have had 1,330.
+    Really still asleep in the ground: 650 poppy, 11 lupine, 11 datura and 39
+    ghostflower seed.
+    The desert hardly noticed you.
+    """
+  check_ending(2720, spring_soaks, expected)
+}
+
+test "a loss of 500 is blamed on the gardener" with scenarios {
+  expected = """
+    After thirty years, plot 773 has had 2,147 blossoms.
+    Left alone, it would have had 2,647.
+    Really still asleep in the ground: 1,220 poppy, 7 lupine, 9 datura and 69
+    ghostflower seed.
+    The desert would have done better asleep.
+    """
+  check_ending(773, spring_soaks, expected)
+}
