@@ -20,6 +20,9 @@ fn verdict(gain: Int) -> Str {
   "They'll talk of these springs for a century."
 }
 
+// Luck alone moves a final score by about 500, so less than that earns neither blame nor praise.
+claim every gain in -499..=499 { verdict(gain) == verdict(0) }
+
 // The game is over, so this gives the truth about the soil.
 fn legacy(garden: Garden) -> Text {
   sleeping = Species.all.filter_map(species => {
