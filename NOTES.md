@@ -69,4 +69,6 @@ The numbers for each species are in src/species.stet, and the game's `guide` pri
   on, as they'll be once all of it has run. It's left out if nothing could wake there.
 - `wait 4` always passes its first season. It stops before any later one in which a standing order
   would skip a patch, with none of that season's orders carried out. Other thirst doesn't stop it.
+- A loss of 500 or more ends with "The desert would have done better asleep." A smaller one, or a
+  gain of under 1,000, gets "The desert hardly noticed you."
 - Quitting, or the end of the input, gives the score so far. Only a finished game reveals the soil.

@@ -13,7 +13,7 @@ fn untended(number: u32, seasons: Count) -> Garden {
 
 // The simple gardeners in balance.tests gain from about 5,000 to 11,000 blossoms.
 fn verdict(gain: Int) -> Str {
-  if gain < 0 { return "The desert would have done better asleep." }
+  if gain <= -500 { return "The desert would have done better asleep." }
   if gain < 1000 { return "The desert hardly noticed you." }
   if gain < 5000 { return "A green corner, hard won." }
   if gain < 12_000 { return "Travelers stop their cars to look." }
@@ -86,7 +86,9 @@ test "the verdict is on what the gardener added, however well the plot does alon
 }
 
 test verdict {
-  -1     => "The desert would have done better asleep."
+  -500   => "The desert would have done better asleep."
+  -499   => "The desert hardly noticed you."
+  -1     => "The desert hardly noticed you."
   999    => "The desert hardly noticed you."
   1000   => "A green corner, hard won."
   5000   => "Travelers stop their cars to look."
