@@ -1152,3 +1152,13 @@ test "a loss of 500 is blamed on the gardener" with scenarios {
     """
   check_ending(773, spring_soaks, expected)
 }
+
+test "the game tells beforehand that pulling young lupine gives no seed" with scenarios {
+  typed = "guide\nsow lupine C3 100\nwater C3 to 40\nwait 2\npull lupine C3"
+  with_game(() => {
+    lines = run_command("--plot 1", input: typed).stdout.lines()
+    expect lines.has("You pull 20 lupine in C3, and shake out 0 seed. The tin has 0.")
+    expect lines.has("pull poppy C3      pull up those plants. Only grown ones give your tin seed.")
+    expect lines.has("Lupine and ghostflower go as soon as they're grown, so a pull gives no seed.")
+  })
+}
