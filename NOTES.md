@@ -1,11 +1,5 @@
 # Notes
 
-## Open questions
-- Should a young plant give seed when it's pulled? The ticket for `pull` says that each plant does,
-  but SPEC.md and rule 3 say that only mature plants add new seed, and the ticket's cases pull only
-  grown ones. So rule 3 stands: a young plant is pulled and counted, but gives no seed. Otherwise one
-  saguaro seedling would give ten seeds, forty seasons early.
-
 ## Rules that must always hold
 1. A seed sprouts only when its species' cues are met, and then only about half, at most.
 2. Each seed leaves the soil exactly once. None sprouts twice, and none vanishes uncounted.
@@ -50,7 +44,8 @@ The numbers for each species are in src/species.stet, and the game's `guide` pri
 - `pull SPECIES PATCHES` removes every plant of that species there at once, and passes over patches
   that have none. It takes no time or water, has no limit, and can't be a standing order.
 - Each pulled plant that's grown, as `look` tells it, puts all of its species' seeds in the tin, in
-  any season. If none was grown, the reply says "shake out 0 seed". Its numbers have no commas.
+  any season. A young one gives none, even if it's due to bloom this season. If none was grown, the
+  reply says "shake out 0 seed". Its numbers have no commas.
 - A pull's reply names only the patches where something was pulled. If there are none, even because
   the words name no patch, it's "There's no poppy there to pull."
 - The news never mentions pulled plants, but the map still shows last season's blooms and deaths.

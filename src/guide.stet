@@ -12,7 +12,7 @@ pub fn help() -> List<Text> {
     water C3 to 30     top up this season's rain to 30 liters
     water C3 10        pour 10 liters on each patch named
     water all          give thirsty plants just what they lack
-    pull poppy C3      pull up those plants, and shake their seed into your tin
+    pull poppy C3      pull up those plants. Only grown ones give your tin seed.
     sift C3            count the seed in a patch, up to {sifts_a_season} times a season
     look C3            see how a patch and its plants are doing
     wait               let the season pass (or 'wait 4' for a year)
@@ -68,6 +68,7 @@ pub fn summary() -> List<Text> {
     A patch holds a shrub, a cactus and {room_for(:flower)} flowers. Score is for a full patch.
     Seed sleeps on in a patch where its own species is standing.
     Cactuses drink first, then shrubs, then flowers. Shade saves what's left over.
+    Lupine and ghostflower go as soon as they're grown, so a pull gives no seed.
     """
   text.lines().map(line => Text(line))
 }

@@ -848,7 +848,7 @@ test "bad pulls are refused, and the help tells of pulling" with scenarios {
     water C3 to 30     top up this season's rain to 30 liters
     water C3 10        pour 10 liters on each patch named
     water all          give thirsty plants just what they lack
-    pull poppy C3      pull up those plants, and shake their seed into your tin
+    pull poppy C3      pull up those plants. Only grown ones give your tin seed.
     sift C3            count the seed in a patch, up to 3 times a season
     look C3            see how a patch and its plants are doing
     wait               let the season pass (or 'wait 4' for a year)
