@@ -521,3 +521,11 @@ test "just the orders that mix another species with patches are refused, at no c
     }
   }
 }
+
+test "a liter more can wake lupine, which takes the poppies' room" {
+  sown: List<Str> = ["wait", "sow poppy c3 100", "sow lupine c3 100"]
+  tended: List<Str> = ["wait", "water all", "wait"]
+  expect after(sown + ["water c3 to 39"] + tended).contains("Blossoms: 20.")
+  expect after(sown + ["water c3 to 40"]).ends_with("enough to wake any poppy and lupine in C3.")
+  expect after(sown + ["water c3 to 40"] + tended).contains("Blossoms: 0.")
+}
