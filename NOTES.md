@@ -27,9 +27,9 @@ The numbers for each species are in src/species.stet, and the game's `guide` pri
 - Only this season's rain and watering wake seed. Water that's left over is stored, less what dries
   away, and only feeds plants.
 - Seed sleeps on, cues or not, where its own species stands or its form has no room. Seedlings past
-  the room die unreported, and rarer species get the room first.
+  the room die unreported, and the species lower in the guide's list gets the room first.
 - "Enough to wake" names each species that has its cues, unless standing plants are sure to leave it
-  no room. Luck, or a rarer species' seedlings, can still take that room.
+  no room. Luck, or another species' seedlings, can still take that room.
 - Flowers in one patch drink only as much as the thirstiest species, however many there are. A
   cactus needs no water until it's grown, even for its first bloom.
 - Plants die in proportion to the water that they lack. Flowers and young shrubs all die on half

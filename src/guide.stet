@@ -68,6 +68,7 @@ pub fn summary() -> List<Text> {
     A patch holds a shrub, a cactus and {room_for(:flower)} flowers. Score is for a full patch.
     Seed sleeps on in a patch where its own species is standing.
     Cactuses drink first, then shrubs, then flowers. Shade saves what's left over.
+    When species wake together, the one lower in this list gets the room first.
     Lupine and ghostflower go as soon as they're grown, so a pull gives no seed.
     """
   text.lines().map(line => Text(line))
