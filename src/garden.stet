@@ -93,14 +93,39 @@ pub data Stirring { species: Species, places: List<Place> }
 
 // Leaves out a species that could wake in none of the places.
 pub fn Garden.stirrings(self, places: [Place]) -> List<Stirring> {
+  claim every species: Species {
+    every place: Place {
+      tells_of(result, species, place)
+        == (places.has(place) and @patch(place).could_wake(species, @season()))
+    }
+  }
+
   season = @season()
   var stirrings = List<Stirring>()
-  for species in Species.all {
+  for at, species in Species.all {
+    invariant every done: Species {
+      every place in places {
+        Int(done) >= at
+          or not @patch(place).could_wake(done, season)
+          or tells_of(stirrings, done, place)
+      }
+    }
+
+    invariant every stirring in stirrings {
+      every place in stirring.places {
+        places.has(place) and @patch(place).could_wake(stirring.species, season)
+      }
+    }
+
     ready = places.filter(place => @patch(place).could_wake(species, season))
     if not ready.is_empty() { stirrings.push(Stirring { species, places: ready }) }
   }
 
   stirrings
+}
+
+pub spec fn tells_of(stirrings: [Stirring], species: Species, place: Place) -> Bool {
+  any stirring in stirrings { stirring.species == species and stirring.places.has(place) }
 }
 
 // How much to give each patch.

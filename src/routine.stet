@@ -1,9 +1,11 @@
 // The player's standing orders, and how they're carried out.
 import ./chance { Count }
-import ./garden { Garden, Stirring }
+import ./garden { Garden, Stirring, tells_of }
 import ./notebook { Notebook }
 import ./orders { Amount, StandingOrder, Task, places_in }
+import ./patch { is_undisturbed, waking_ignores_seed }
 import ./place { Place, all_places }
+import ./species { Species }
 import ./wording { whereabouts, wrapped }
 
 pub const most_orders = 20
@@ -67,13 +69,25 @@ pub fn Routine.carry_out(self, edit garden: Garden, edit notebook: Notebook) -> 
     identical(garden, old garden) and identical(notebook, old notebook)
   }
 
+  claim is_only_tended(old garden, garden)
+
   var outcomes = List<Outcome>()
   for order in @orders {
+    invariant is_only_tended(old garden, garden)
+
     places = if is_due(order, garden) { places_in(order.chore.areas, garden) } else { [] }
     outcomes.push(serve_each(order.chore.task, places, edit garden, edit notebook))
   }
 
   outcomes
+}
+
+// Whether it's the same season, and each patch differs only in its seed or by having more water.
+spec fn is_only_tended(before: Garden, after: Garden) -> Bool {
+  after.seasons_passed == before.seasons_passed and every place: Place {
+    is_undisturbed(before.patch(place), after.patch(place))
+      and after.patch(place).soak >= before.patch(place).soak
+  }
 }
 
 // What each order will do, and what could then wake in the patches that the list has poured on.
@@ -99,6 +113,38 @@ pub fn Routine.forecast_comes_true(self, edit garden: Garden, edit notebook: Not
   @carry_out(edit garden, edit notebook) == forecast.outcomes
 }
 
+// Nor does anything call this. The status or the forecast warns of all that could wake once the
+// list has run.
+pub fn Routine.warns_of_waking(
+  self,
+  species: Species,
+  place: Place,
+  edit garden: Garden,
+  edit notebook: Notebook,
+) -> Bool {
+  require not garden.is_over()
+  claim result
+
+  status = garden.stirrings(all_places)
+  forecast = @forecast(garden, notebook)
+  _ = @carry_out(edit garden, edit notebook)
+  could_wake = garden.patch(place).could_wake(species, garden.season())
+  spec was = (old garden).patch(place)
+  prove all_places.has(place)
+  prove if could_wake and garden.patch(place).soak == was.soak {
+    tells_of(status, species, place)
+  } by {
+    waking_ignores_seed(was, garden.patch(place), species, garden.season())
+  }
+
+  prove if could_wake and garden.patch(place).soak > was.soak {
+    tells_of(forecast.stirrings, species, place)
+  }
+
+  not could_wake
+    or (status + forecast.stirrings).any(each => each.species == species and each.places.has(place))
+}
+
 pub fn Routine.would_fall_short(self, garden: Garden, notebook: Notebook) -> Bool {
   require not garden.is_over()
   claim result == any outcome in @forecast(garden, notebook).outcomes { outcome.skipped.size > 0 }
@@ -119,7 +165,7 @@ fn serve_each(
 ) -> Outcome {
   proved require not garden.is_over()
   proved require every place: Place { places.count_of(place) <= 1 }
-  claim garden.seasons_passed == old garden.seasons_passed
+  claim is_only_tended(old garden, garden)
   claim result.task == task and stock(task, garden) == stock(task, old garden) - result.spent
 
   // A patch is skipped just when it needs more than the patches before it have left.
@@ -137,7 +183,7 @@ fn serve_each(
 
   var outcome = Outcome { task }
   for at, place in places {
-    invariant garden.seasons_passed == old garden.seasons_passed and outcome.task == task
+    invariant is_only_tended(old garden, garden) and outcome.task == task
     invariant stock(task, garden) == stock(task, old garden) - outcome.spent
     invariant stock(task, garden) == left_after(places[..at], task, old garden)
     invariant outcome.skipped == skipped_among(places[..at], task, old garden)
@@ -201,7 +247,7 @@ spec fn skipped_among(places: [Place], task: Task, garden: Garden) -> [Place] {
 
 // Does what typing the order for this one patch would do, and returns how much that took.
 fn serve(task: Task, place: Place, edit garden: Garden, edit notebook: Notebook) -> Count {
-  claim garden.seasons_passed == old garden.seasons_passed
+  claim is_only_tended(old garden, garden)
   claim fails == (need(task, place, old garden) > stock(task, old garden))
   claim if fails {
     identical(garden, old garden) and identical(notebook, old notebook)
