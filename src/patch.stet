@@ -251,12 +251,6 @@ pub fn Patch.could_wake(self, species: Species, season: Season) -> Bool {
   room_left(survivors, species) > 0
 }
 
-// What could wake doesn't depend on the seed that's buried.
-pub proof fn waking_ignores_seed(before: Patch, after: Patch, species: Species, season: Season) {
-  require is_undisturbed(before, after) and after.soak == before.soak
-  claim after.could_wake(species, season) == before.could_wake(species, season)
-}
-
 // The standing plants drink and grow, and then seed wakes in the room that's left. New seed is
 // only reported, since the wind may take it to another patch.
 pub fn Patch.pass_season(edit self, season: Season, edit rng: random.Rng) -> Story {

@@ -3,7 +3,7 @@ import ./chance { Count }
 import ./garden { Garden, Stirring, tells_of }
 import ./notebook { Notebook }
 import ./orders { Amount, StandingOrder, Task, places_in }
-import ./patch { is_undisturbed, waking_ignores_seed }
+import ./patch { is_undisturbed }
 import ./place { Place, all_places }
 import ./species { Species }
 import ./wording { whereabouts, wrapped }
@@ -129,14 +129,11 @@ pub fn Routine.warns_of_waking(
   forecast = @forecast(garden, notebook)
   _ = @carry_out(edit garden, edit notebook)
   could_wake = garden.patch(place).could_wake(species, garden.season())
+
+  // A patch that the list didn't pour on is as the status saw it, and the forecast has the others.
   spec was = (old garden).patch(place)
   prove all_places.has(place)
-  prove if could_wake and garden.patch(place).soak == was.soak {
-    tells_of(status, species, place)
-  } by {
-    waking_ignores_seed(was, garden.patch(place), species, garden.season())
-  }
-
+  prove if could_wake and garden.patch(place).soak == was.soak { tells_of(status, species, place) }
   prove if could_wake and garden.patch(place).soak > was.soak {
     tells_of(forecast.stirrings, species, place)
   }
