@@ -42,3 +42,11 @@ grep -q '^After thirty years' out
 } | "$PROGRAM" --plot 1 > out
 grep -q '^You pull 40 poppy in C3 and D3, and shake out 160 seed\. The tin has 260\.$' out
 test "$(grep -c "^There's no poppy there to pull" out)" = 10000
+
+# A mix of species is found at the far end of a very long line.
+{
+  printf 'sow poppy '
+  yes a1 | head -n 100000 | tr '\n' ' '
+  printf 'lupine 1\n'
+} | "$PROGRAM" --plot 1 > out
+grep -q '^One species at a time' out
