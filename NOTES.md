@@ -13,7 +13,8 @@
 9. The forecast is exactly what happens if I wait at once.
 10. A pull changes only those plants and the tin. Other plants, the water, the buried seed, my
     estimate and my score stay as they were.
-11. If I wait one season at once, no seed sprouts that neither the status nor the forecast warned of.
+11. If I wait one season at once, no seed sprouts that neither the status nor the forecast warned
+    of.
 
 ## Other rules
 The numbers for each species are in src/species.stet, and the game's `guide` prints them.

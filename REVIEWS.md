@@ -80,3 +80,6 @@ None of these breaks a written rule, but each could mislead a player.
    which dies. The game ends with 3,148 blossoms against 3,587 left alone, and says "The desert would
    have done better asleep." On 48 such plots, the same orders gave from 439 fewer to 238 more.
    Should a small loss get "The desert hardly noticed you", as a gain of under 1,000 does?
+
+## Since then
+The owner has decided all six of these questions. NOTES.md and README.md give the rules.
