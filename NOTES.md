@@ -17,20 +17,22 @@
     of.
 
 ## Other rules
-The numbers for each species are in src/species.stet, and the game's `guide` prints them.
+These are the ones that neither SPEC.md nor README.md gives. The numbers for each species are in
+src/species.stet, and the game's `guide` prints them.
+
+### Weather and water
 - A year runs from autumn to summer. Its outlook (dry, ordinary or wet) is true, but each season's
-  rain varies widely around it. Nothing that the player does changes the weather.
+  rain varies widely around it.
 - Rock takes in 70% of the rain, sand 100% and the wash 130%. Poured water all soaks in.
-- The barrel starts half full, gains 4 L for each liter of rain on a patch, and spills past 400 L.
-- In a season, plants drink, grow and bloom; then seed wakes; then some perishes; then new seed
-  falls. Seedlings need nothing in the season that wakes them.
-- Seed that ants and rot take has left the soil, and that counts as its one way out.
+- The barrel starts half full, and gains 4 L for each liter of rain on a patch.
 - Only this season's rain and watering wake seed. Water that's left over is stored, less what dries
   away, and only feeds plants.
-- Seed sleeps on, cues or not, where its own species stands or its form has no room. Seedlings past
-  the room die unreported, and the species lower in the guide's list gets the room first.
-- "Enough to wake" names each species that has its cues, unless standing plants are sure to leave it
-  no room. Luck, or another species' seedlings, can still take that room.
+
+### Seed and plants
+- In a season, plants drink, grow and bloom; then seed wakes; then some perishes; then new seed
+  falls. Seedlings need nothing in the season that wakes them.
+- Seed sleeps on, cues or not, where its own species stands. Seedlings past a patch's room die
+  unreported, and the species lower in the guide's list gets the room first.
 - Flowers in one patch drink only as much as the thirstiest species, however many there are. A
   cactus needs no water until it's grown, even for its first bloom.
 - Plants die in proportion to the water that they lack. Flowers and young shrubs all die on half
@@ -38,33 +40,34 @@ The numbers for each species are in src/species.stet, and the game's `guide` pri
 - Of a bloom's seed, a tenth goes to the tin. Half of the rest stays put, and half blows next door.
 - The estimate starts from a hunch about wild seed, which a sift or a waking replaces. After that,
   seedlings move it no further than it takes to account for them.
+- "Enough to wake" names each species that has its cues, unless the plants there are sure to leave
+  it no room. In the forecast, it covers just the patches that the list will pour on, as they'll be
+  once all of it has run. It's left out if nothing could wake.
+
+### Typed orders
 - A comma counts as a space, so a thousand is typed as 1000, and "1,000" is refused.
 - A typed sowing or watering of several patches is carried out in all of them or in none.
-- A mix of another species with the patches is refused for its words alone, whatever is growing or
-  in the tin. A bad species, patch or amount gets its own reply instead.
-- `pull SPECIES PATCHES` removes every plant of that species there at once, and passes over patches
-  that have none. It takes no time or water, has no limit, and can't be a standing order.
-- Each pulled plant that's grown, as `look` tells it, puts all of its species' seeds in the tin, in
-  any season. A young one gives none, even if it's due to bloom this season. If none was grown, the
-  reply says "shake out 0 seed". Its numbers have no commas.
-- A pull's reply names only the patches where something was pulled. If there are none, even because
-  the words name no patch, it's "There's no poppy there to pull."
-- The news never mentions pulled plants, but the map still shows last season's blooms and deaths.
-- `every WHEN ORDER` adds a sow or water order to the end of a list of at most 20, and spends nothing
-  yet. WHEN is a season or `season`, and may follow `dry`, `ordinary` or `wet`.
+- A line is judged by its words before the garden or the list is looked at. A bad species, patch or
+  amount is told of first, and then a mix of species.
+- For a pull, a plant is grown when `look` says so. One that's due to bloom this season may still be
+  young. There's no limit on pulls.
+- A pull's reply names only the patches where something was pulled, and gives the seed even if it's
+  0. Its numbers have no commas. If nothing was pulled, even because the words name no patch, it's
+  "There's no poppy there to pull."
+- The map marks last season's blooms and deaths, even where the plants have since been pulled.
+
+### Standing orders
+- `every WHEN ORDER` adds to the end of the list, and takes only a `sow` or a `water`. WHEN is a
+  season or `season`, and may follow `dry`, `ordinary` or `wet`. A mistake within ORDER gets its
+  usual reply, and any other bad `every` is shown an example. `orders` takes no more words.
 - `every`, `cancel`, `first` and `orders` reply with the list, as it was typed and numbered afresh,
-  and then the forecast. The forecast also ends the status, whose other lines ignore standing orders.
-- A mistake within a standing `sow` or `water` gets its usual reply, even if the list is full. Any
-  other bad `every` is shown an example. `orders` is refused if more words follow it.
-- Standing orders run just before a season passes, from the top down, and each works out its patches
-  and amounts from what the earlier ones left.
-- A standing order serves one patch at a time, in reading order. A patch gets its whole amount or is
-  skipped, and later patches and orders are still tried. One that needs nothing is neither.
-- A standing order gets a line in the news and the forecast only if it serves or skips a patch.
-- The forecast's "enough to wake" covers just the patches that the list will pour at least a liter
-  on, as they'll be once all of it has run. It's left out if nothing could wake there.
-- `wait 4` always passes its first season. It stops before any later one in which a standing order
-  would skip a patch, with none of that season's orders carried out. Other thirst doesn't stop it.
+  and then the forecast. The forecast also ends the status, whose other lines ignore the list.
+- Each order works out its patches and amounts from what the earlier ones left, and serves them in
+  reading order. A skip doesn't stop later patches or orders. A patch that needs nothing is neither
+  served nor skipped, and an order that does neither has no line in the news or the forecast.
+- When a wait stops before a season, none of that season's standing orders is carried out.
+
+### The ending
 - A loss of 500 or more ends with "The desert would have done better asleep." A smaller one, or a
   gain of under 1,000, gets "The desert hardly noticed you."
 - Quitting, or the end of the input, gives the score so far. Only a finished game reveals the soil.
