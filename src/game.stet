@@ -118,7 +118,7 @@ fn Game.obey(edit self, order: Order) -> List<Text> {
   }
 
   // Changing the standing orders spends nothing, and no other order changes them.
-  claim if order is :stand(_) | :cancel(_) | :first(_) {
+  claim if order is :every(_) | :cancel(_) | :first(_) {
     identical(self, Game { ..old self, routine: @routine })
   } else {
     identical(@routine, old @routine)
@@ -127,8 +127,8 @@ fn Game.obey(edit self, order: Order) -> List<Text> {
   match order {
     :chore(chore) => @do_chore(chore)
     :pull(species, areas) => @pull(species, orders.places_in(areas, @garden))
-    :stand(standing) => {
-      @routine.add(standing)
+    :every(standing_order) => {
+      @routine.add(standing_order)
       @standing_orders()
     }
     :cancel(number) => {

@@ -26,7 +26,7 @@ test "species that a soak could wake in the same patches are listed together" {
     .ends_with("wake any poppy in C3 and D3; brittlebush and hedgehog in C3.")
 }
 
-test "a soak isn't said to wake seed that standing plants will keep asleep" {
+test "a soak isn't said to wake seed that the plants there will keep asleep" {
   // Four poppies come up in autumn, and no more can while they stand.
   lines: List<Str> = [
     "sow poppy c3 1", "water c3 to 30", "wait", "sow poppy c3 100", "water c3 to 30",

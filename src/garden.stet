@@ -3,7 +3,7 @@ import random
 import ./calendar { Season, Turn, season_of, seasons_a_game }
 import ./chance { Count, share_of }
 import ./patch {
-  Patch, Story, has_mature, is_cleared_of, is_undisturbed, plants_are_accounted_for,
+  Patch, Story, any_grown_by_season_end, is_cleared_of, is_undisturbed, plants_are_accounted_for,
   plants_fared_fairly, seed_left_fairly, stored_fairly, tells_of_sprouting,
 }
 import ./place { Place, all_places, patch_count }
@@ -236,11 +236,11 @@ pub fn Garden.pull(edit self, species: Species, places: [Place]) -> Haul {
   claim is_pulled(species, places, old self, self)
 
   // It tells of just what went.
-  claim result.plants == (old self).standing(species) - @standing(species)
+  claim result.plants == (old self).plant_count(species) - @plant_count(species)
   claim result.seeds == @in_tin(species) - (old self).in_tin(species)
   claim every place: Place {
     result.places.has(place)
-      == (places.has(place) and (old self).patch(place).standing(species) > 0)
+      == (places.has(place) and (old self).patch(place).plant_count(species) > 0)
   }
 
   // Seedlings can't be turned into seed.
@@ -260,10 +260,10 @@ pub fn Garden.pull(edit self, species: Species, places: [Place]) -> Haul {
   haul
 }
 
-// Whether the species is gone from just those places, the tin has gained the seed of each mature
+// Whether the species is gone from just those places, the tin has gained the seed of each grown
 // plant that went, and nothing else has changed.
 pub spec fn is_pulled(species: Species, places: [Place], before: Garden, after: Garden) -> Bool {
-  seeds = (before.grown(species) - after.grown(species)) * species.seeds
+  seeds = (before.plants_grown_now(species) - after.plants_grown_now(species)) * species.seeds
   (every place: Place {
     (was, now) = (before.patch(place), after.patch(place))
     if places.has(place) { is_cleared_of(species, was, now) } else { now == was }
@@ -274,11 +274,13 @@ pub spec fn is_pulled(species: Species, places: [Place], before: Garden, after: 
     and identical(after, Garden { ..before, tin: after.tin, patches: after.patches })
 }
 
-spec fn Garden.standing(self, species: Species) -> Int {
-  @patches.sum(patch => patch.standing(species))
+spec fn Garden.plant_count(self, species: Species) -> Int {
+  @patches.sum(patch => patch.plant_count(species))
 }
 
-spec fn Garden.grown(self, species: Species) -> Int { @patches.sum(patch => patch.grown(species)) }
+spec fn Garden.plants_grown_now(self, species: Species) -> Int {
+  @patches.sum(patch => patch.plants_grown_now(species))
+}
 
 // How many seeds of each species lay in a patch, in the order of `Species.all`.
 pub data Sample { place: Place, seeds: List<Count> }
@@ -320,10 +322,11 @@ pub fn Garden.pass_season(edit self) -> List<Story> {
   require not @is_over()
   claim @seasons_passed == old @seasons_passed + 1
 
-  // A species gains no seed, in the soil or the tin, unless some of its plants are mature.
+  // A species gains no seed, in the soil or the tin, unless it has plants that are grown by the
+  // end of this season.
   claim every species: Species {
     @seed_ever(species) == (old self).seed_ever(species)
-      or any patch in old @patches { has_mature(patch.stands, species) }
+      or any patch in old @patches { any_grown_by_season_end(patch.stands, species) }
   }
 
   // Every patch goes through this season, once.
@@ -347,17 +350,17 @@ pub fn Garden.pass_season(edit self) -> List<Story> {
   var stories = List<Story>()
   for edit patch in @patches { stories.push(patch.pass_season(season, edit @rng)) }
 
-  // Only a mature plant has a crop to scatter.
+  // Only a plant that's grown by now has a crop to scatter.
   prove every at, story in stories {
     every fate in story.fates {
-      fate.seeds == 0 or has_mature((old @patches)[at].stands, fate.species)
+      fate.seeds == 0 or any_grown_by_season_end((old @patches)[at].stands, fate.species)
     }
   }
 
   prove every species: Species { @seed_ever(species) == (old self).seed_ever(species) }
   prove every species: Species {
     crop_in(stories, species) == 0
-      or any patch in old @patches { has_mature(patch.stands, species) }
+      or any patch in old @patches { any_grown_by_season_end(patch.stands, species) }
   }
 
   prove every at, story in stories {

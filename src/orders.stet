@@ -25,7 +25,7 @@ pub data StandingOrder { outlook: Outlook?, season: Season?, chore: Chore, words
 pub type Order =
   | chore(Chore)
   | pull(Species, List<Area>)
-  | stand(StandingOrder)
+  | every(StandingOrder)
   | cancel(Amount)
   | first(Amount)
   | orders
@@ -70,7 +70,7 @@ pub fn parse(line: Str) -> Order? {
     "sow" => :chore(parse_sow(rest))
     "water" => :chore(parse_water(rest))
     "pull" => parse_pull(rest)
-    "every" => :stand(parse_every(rest))
+    "every" => :every(parse_every(rest))
     "cancel" => :cancel(parse_amount(only_word(rest, "cancel 2")))
     "first" => :first(parse_amount(only_word(rest, "first 2")))
     "orders" => if rest.is_empty() { :orders } else { fail Mistake.usage("orders") }
@@ -90,7 +90,7 @@ pub fn parse(line: Str) -> Order? {
 spec fn is_unambiguous(order: Order) -> Bool {
   match order {
     :pull(species, areas) => are_unmixed(species, areas)
-    :chore(chore) | :stand(StandingOrder { chore, .. }) => if chore.task is :sow(species, _) {
+    :chore(chore) | :every(StandingOrder { chore, .. }) => if chore.task is :sow(species, _) {
       are_unmixed(species, chore.areas)
     } else {
       true

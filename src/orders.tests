@@ -50,7 +50,7 @@ test "a standing order has a time, and the same chore as when it's typed alone" 
   alone = each("sow pop c3 shade 4", "water lupine", "water c3 to 30")
   some(:chore(given)) = parse(alone) else panic("not a chore")
   words = "every {year}{when} {alone}"
-  expect parse(words) == :stand(StandingOrder { outlook, season, chore: given, words })
+  expect parse(words) == :every(StandingOrder { outlook, season, chore: given, words })
 }
 
 fn complaint(line: Str) -> Text {

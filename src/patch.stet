@@ -4,7 +4,7 @@ import ./calendar { Season }
 import ./chance { Count, Percent, is_share }
 import ./seed_bank { SeedBank }
 import ./species { Conditions, Form, Liters, Species, is_cued }
-import ./stand { Fate, Lot, Stand, is_doomed, is_fair_crop, left_standing, lived_on, need_of }
+import ./stand { Fate, Lot, Stand, is_doomed, is_fair_crop, plants_left, lived_on, need_of }
 
 // `catches` is the percentage of the rain that soaks in. Runoff from the rocks ends up in the wash.
 pub table Ground | catches: Count {
@@ -83,10 +83,10 @@ pub fn Patch.pour(edit self, liters: Liters) { @soak += liters }
 pub fn Patch.pull(edit self, species: Species) -> Stand? {
   claim is_cleared_of(species, old self, self)
   claim result == (old @stands).first_where(stand => stand.species == species)
-  claim (old self).standing(species) == if result is some(stand) { stand.count } else { 0 }
-  claim (old self).grown(species)
+  claim (old self).plant_count(species) == if result is some(stand) { stand.count } else { 0 }
+  claim (old self).plants_grown_now(species)
     == if result is some(stand) and stand.age >= species.matures_at { stand.count } else { 0 }
-  claim @standing(species) == 0 and @grown(species) == 0
+  claim @plant_count(species) == 0 and @plants_grown_now(species) == 0
 
   at = try @stands.find_where(stand => stand.species == species)
   @stands.remove(at)
@@ -101,12 +101,12 @@ pub spec fn is_cleared_of(species: Species, before: Patch, after: Patch) -> Bool
 }
 
 // How many plants of the species it has.
-pub spec fn Patch.standing(self, species: Species) -> Int {
+pub spec fn Patch.plant_count(self, species: Species) -> Int {
   @stands.sum(stand => if stand.species == species { stand.count } else { 0 })
 }
 
-// How many of those are mature.
-pub spec fn Patch.grown(self, species: Species) -> Int {
+// How many of those are grown already, and so would give seed if they were pulled.
+pub spec fn Patch.plants_grown_now(self, species: Species) -> Int {
   @stands.sum(stand => if stand.species == species and stand.age >= species.matures_at {
     stand.count
   } else {
@@ -239,7 +239,7 @@ spec fn Patch.is_enough(self, extra: Int, season: Season) -> Bool {
   }
 }
 
-// Whether the species has its cues, and the standing plants may leave it room in this season.
+// Whether the species has its cues, and the plants here may leave it room in this season.
 pub fn Patch.could_wake(self, species: Species, season: Season) -> Bool {
   conditions = @conditions(season)
   if not species.wakes_in(conditions) { return false }
@@ -251,15 +251,18 @@ pub fn Patch.could_wake(self, species: Species, season: Season) -> Bool {
   room_left(survivors, species) > 0
 }
 
-// The standing plants drink and grow, and then seed wakes in the room that's left. New seed is
-// only reported, since the wind may take it to another patch.
+// The plants drink and grow, and then seed wakes in the room that's left. New seed is only
+// reported, since the wind may take it to another patch.
 pub fn Patch.pass_season(edit self, season: Season, edit rng: random.Rng) -> Story {
   claim seed_left_fairly(old self, self, season)
   claim plants_fared_fairly(old self, result.fates, season)
   claim plants_are_accounted_for(old self, self, result.fates)
   claim tells_of_sprouting(old self, self, result.sproutings)
   claim every species: Species { @bank(species).arrived == (old self).bank(species).arrived }
-  claim every fate in result.fates { fate.seeds == 0 or has_mature(old @stands, fate.species) }
+  claim every fate in result.fates {
+    fate.seeds == 0 or any_grown_by_season_end(old @stands, fate.species)
+  }
+
   claim stored_fairly(old self, self, season)
   claim @last_soak == old @soak and @soak == 0
 
@@ -310,7 +313,7 @@ pub spec fn plants_fared_fairly(before: Patch, fates: [Fate], season: Season) ->
 // Without shade, the only young cactuses left are those that have just come up.
 pub spec fn plants_are_accounted_for(before: Patch, after: Patch, fates: [Fate]) -> Bool {
   fates.size == before.stands.size
-    and (every at, stand in before.stands { still_stands(stand, fates[at], after.stands) })
+    and (every at, stand in before.stands { survivors_remain(stand, fates[at], after.stands) })
     and (every stand in after.stands {
       grew_from(stand, before.stands, fates) or came_from(stand, before.banks, after.banks)
     })
@@ -390,8 +393,9 @@ spec fn perished_fairly(before: SeedBank, after: SeedBank) -> Bool {
   is_share(count, asleep, before.species.perishes) and 0 <= 20 * count < asleep + 20
 }
 
-// Whether some of the species will be mature by the end of this season.
-pub spec fn has_mature(stands: [Stand], species: Species) -> Bool {
+// Whether some of the species will be grown by the end of this season, in time to bloom in it. That
+// includes plants that are a season too young for `plants_grown_now`, and give no seed if pulled.
+pub spec fn any_grown_by_season_end(stands: [Stand], species: Species) -> Bool {
   any stand in stands {
     stand.species == species and stand.age + 1 >= species.matures_at
   }
@@ -419,7 +423,10 @@ fn grow(
 ) -> List<Fate> {
   proved require are_well_spaced(stands)
   claim are_well_spaced(stands)
-  claim every fate in result { fate.seeds == 0 or has_mature(old stands, fate.species) }
+  claim every fate in result {
+    fate.seeds == 0 or any_grown_by_season_end(old stands, fate.species)
+  }
+
   claim are_fair_crops(old stands, result)
   claim every at, stand in old stands {
     lived_on(
@@ -432,7 +439,7 @@ fn grow(
   }
 
   claim every stand in stands { grew_from(stand, old stands, result) }
-  claim every at, stand in old stands { still_stands(stand, result[at], stands) }
+  claim every at, stand in old stands { survivors_remain(stand, result[at], stands) }
   claim conditions.is_shaded or every stand in stands {
     stand.species.form != :cactus or stand.age > stand.species.matures_at
   }
@@ -450,7 +457,7 @@ fn grow(
   fates
 }
 
-// Seed also sleeps on where its own species is standing, so a species has one stand at most.
+// Seed also sleeps on where its own species is growing, so a species has one stand at most.
 fn room_left(stands: [Stand], species: Species) -> Count {
   claim result
     == if any stand in stands { stand.species == species } {
@@ -516,14 +523,14 @@ spec fn grew_from(stand: Stand, before: [Stand], fates: [Fate]) -> Bool {
   fates.size == before.size and any at, was in before {
     was.species == stand.species
       and stand.age == was.age + 1
-      and stand.count == left_standing(was, fates[at])
+      and stand.count == plants_left(was, fates[at])
   }
 }
 
 // Whether those of its plants that didn't die or go to seed are still there.
-spec fn still_stands(was: Stand, fate: Fate, after: [Stand]) -> Bool {
-  left_standing(was, fate) == 0 or any stand in after {
-    stand.species == was.species and stand.count == left_standing(was, fate)
+spec fn survivors_remain(was: Stand, fate: Fate, after: [Stand]) -> Bool {
+  plants_left(was, fate) == 0 or any stand in after {
+    stand.species == was.species and stand.count == plants_left(was, fate)
   }
 }
 

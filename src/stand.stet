@@ -4,7 +4,7 @@ import ./calendar { Season }
 import ./chance { Count, Percent, is_share, share_of }
 import ./species { Liters, Species }
 
-// Until it matures, a plant has shallow roots, and is this frail whatever its species.
+// Until it's grown, a plant has shallow roots, and is this frail whatever its species.
 const seedling_frailty = 200
 
 pub data Stand { species: Species, count: Count, age: Count = 0 }
@@ -79,9 +79,9 @@ pub fn Stand.fewest_left(self, lot: Lot) -> Count {
 // Ages the stand by a season. Afterward its count is 0 if it has died or gone to seed.
 pub fn Stand.live(edit self, lot: Lot, edit rng: random.Rng) -> Fate {
   claim @species == old @species and result.species == @species and @age == old @age + 1
-  claim result.died <= old @count and @count == left_standing(old self, result)
+  claim result.died <= old @count and @count == plants_left(old self, result)
 
-  // Seed and blossoms come only from plants that lived to be mature.
+  // Seed and blossoms come only from plants that lived to be grown.
   claim if result.seeds > 0 or result.blossoms > 0 {
     @age >= @species.matures_at and result.died < old @count
   }
@@ -116,11 +116,12 @@ pub fn Stand.live(edit self, lot: Lot, edit rng: random.Rng) -> Fate {
 }
 
 // How many of its plants neither died nor went to seed. A flower blooms only once.
-pub spec fn left_standing(was: Stand, fate: Fate) -> Int {
+pub spec fn plants_left(was: Stand, fate: Fate) -> Int {
   if was.species.form == :flower and fate.seeds > 0 { 0 } else { was.count - fate.died }
 }
 
-// Whether the stand bore nothing, or it's mature and each plant that lived bore its species' crop.
+// Whether the stand bore nothing, or it's grown by the season's end and each plant that lived bore
+// its species' crop.
 pub spec fn is_fair_crop(was: Stand, fate: Fate) -> Bool {
   species = was.species
   living = was.count - fate.died
