@@ -4,7 +4,7 @@ import ./calendar { Season, Turn, season_of, seasons_a_game }
 import ./chance { Count, share_of }
 import ./patch {
   Patch, Story, any_grown_by_season_end, is_cleared_of, is_undisturbed, plants_are_accounted_for,
-  plants_fared_fairly, seed_left_fairly, stored_fairly, tells_of_sprouting,
+  plants_fared_fairly, seed_left_fairly, stored_fairly, sprouting_is_reported,
 }
 import ./place { Place, all_places, patch_count }
 import ./species { Liters, Species }
@@ -95,7 +95,7 @@ pub data Stirring { species: Species, places: List<Place> }
 pub fn Garden.stirrings(self, places: [Place]) -> List<Stirring> {
   claim every species: Species {
     every place: Place {
-      tells_of(result, species, place)
+      has_stirring(result, species, place)
         == (places.has(place) and @patch(place).could_wake(species, @season()))
     }
   }
@@ -107,7 +107,7 @@ pub fn Garden.stirrings(self, places: [Place]) -> List<Stirring> {
       every place in places {
         Int(done) >= at
           or not @patch(place).could_wake(done, season)
-          or tells_of(stirrings, done, place)
+          or has_stirring(stirrings, done, place)
       }
     }
 
@@ -124,7 +124,8 @@ pub fn Garden.stirrings(self, places: [Place]) -> List<Stirring> {
   stirrings
 }
 
-pub spec fn tells_of(stirrings: [Stirring], species: Species, place: Place) -> Bool {
+// Whether the stirrings say that the species could wake in that place.
+pub spec fn has_stirring(stirrings: [Stirring], species: Species, place: Place) -> Bool {
   any stirring in stirrings { stirring.species == species and stirring.places.has(place) }
 }
 
@@ -380,7 +381,7 @@ spec fn had_its_season(before: Patch, after: Patch, story: Story, season: Season
   seed_left_fairly(before, after, season)
     and plants_fared_fairly(before, story.fates, season)
     and plants_are_accounted_for(before, after, story.fates)
-    and tells_of_sprouting(before, after, story.sproutings)
+    and sprouting_is_reported(before, after, story.sproutings)
     and stored_fairly(before, after, season)
     and after.last_soak == before.soak
 }

@@ -257,7 +257,7 @@ pub fn Patch.pass_season(edit self, season: Season, edit rng: random.Rng) -> Sto
   claim seed_left_fairly(old self, self, season)
   claim plants_fared_fairly(old self, result.fates, season)
   claim plants_are_accounted_for(old self, self, result.fates)
-  claim tells_of_sprouting(old self, self, result.sproutings)
+  claim sprouting_is_reported(old self, self, result.sproutings)
   claim every species: Species { @bank(species).arrived == (old self).bank(species).arrived }
   claim every fate in result.fates {
     fate.seeds == 0 or any_grown_by_season_end(old @stands, fate.species)
@@ -290,7 +290,7 @@ pub spec fn seed_left_fairly(before: Patch, after: Patch, season: Season) -> Boo
   every species: Species {
     woke_fairly(before.bank(species), after.bank(species), conditions)
       and woke_if_free(before.bank(species), after.bank(species), conditions, after.stands)
-      and came_up(before.bank(species), after.bank(species), after.stands)
+      and sprouts_are_seedlings(before.bank(species), after.bank(species), after.stands)
       and perished_fairly(before.bank(species), after.bank(species))
   }
 }
@@ -315,7 +315,8 @@ pub spec fn plants_are_accounted_for(before: Patch, after: Patch, fates: [Fate])
   fates.size == before.stands.size
     and (every at, stand in before.stands { survivors_remain(stand, fates[at], after.stands) })
     and (every stand in after.stands {
-      grew_from(stand, before.stands, fates) or came_from(stand, before.banks, after.banks)
+      is_a_season_older(stand, before.stands, fates)
+        or is_new_from_seed(stand, before.banks, after.banks)
     })
     and (before.is_shaded() or every stand in after.stands {
       stand.species.form != :cactus or stand.age == 0 or stand.age > stand.species.matures_at
@@ -331,13 +332,14 @@ pub spec fn stored_fairly(before: Patch, after: Patch, season: Season) -> Bool {
 }
 
 // Whether the seed that's said to have sprouted is just the seed that did.
-pub spec fn tells_of_sprouting(before: Patch, after: Patch, sproutings: [Sprouting]) -> Bool {
+pub spec fn sprouting_is_reported(before: Patch, after: Patch, sproutings: [Sprouting]) -> Bool {
   every species: Species {
-    told_of(sproutings, species) == after.bank(species).sprouted - before.bank(species).sprouted
+    reported_sprouts(sproutings, species)
+      == after.bank(species).sprouted - before.bank(species).sprouted
   }
 }
 
-spec fn told_of(sproutings: [Sprouting], species: Species) -> Int {
+spec fn reported_sprouts(sproutings: [Sprouting], species: Species) -> Int {
   sproutings.sum(sprouting => if sprouting.species == species { sprouting.count } else { 0 })
 }
 
@@ -371,7 +373,7 @@ spec fn woke_if_free(before: SeedBank, after: SeedBank, now: Conditions, stands:
 
 // Whether seed woke only where it had room, and each one is now a seedling unless that room ran
 // out.
-spec fn came_up(before: SeedBank, after: SeedBank, stands: [Stand]) -> Bool {
+spec fn sprouts_are_seedlings(before: SeedBank, after: SeedBank, stands: [Stand]) -> Bool {
   form = before.species.form
   count = after.sprouted - before.sprouted
   count == 0 or any stand in stands {
@@ -438,7 +440,7 @@ fn grow(
     )
   }
 
-  claim every stand in stands { grew_from(stand, old stands, result) }
+  claim every stand in stands { is_a_season_older(stand, old stands, result) }
   claim every at, stand in old stands { survivors_remain(stand, result[at], stands) }
   claim conditions.is_shaded or every stand in stands {
     stand.species.form != :cactus or stand.age > stand.species.matures_at
@@ -485,18 +487,18 @@ fn sprout(
   claim banks.size == (old banks).size
   claim every at, bank in banks { woke_fairly((old banks)[at], bank, conditions) }
   claim every at, bank in banks { woke_if_free((old banks)[at], bank, conditions, stands) }
-  claim every at, bank in banks { came_up((old banks)[at], bank, stands) }
+  claim every at, bank in banks { sprouts_are_seedlings((old banks)[at], bank, stands) }
   claim every at, bank in banks {
     bank.arrived == (old banks)[at].arrived and bank.perished == (old banks)[at].perished
   }
 
   claim every at, bank in banks {
-    told_of(result, bank.species) == bank.sprouted - (old banks)[at].sprouted
+    reported_sprouts(result, bank.species) == bank.sprouted - (old banks)[at].sprouted
   }
 
   claim every stand in old stands { stands.has(stand) }
   claim every stand in stands {
-    (old stands).has(stand) or came_from(stand, old banks, banks)
+    (old stands).has(stand) or is_new_from_seed(stand, old banks, banks)
   }
 
   var sproutings = List<Sprouting>()
@@ -505,7 +507,7 @@ fn sprout(
       woke_if_free((old banks)[i], banks[i], conditions, stands)
     }
 
-    invariant every i in at..banks.size { came_up((old banks)[i], banks[i], stands) }
+    invariant every i in at..banks.size { sprouts_are_seedlings((old banks)[i], banks[i], stands) }
 
     species = banks[at].species
     room = room_left(stands, species)
@@ -519,7 +521,7 @@ fn sprout(
 }
 
 // Whether the stand was there before, is one season older, and has lost all that died or seeded.
-spec fn grew_from(stand: Stand, before: [Stand], fates: [Fate]) -> Bool {
+spec fn is_a_season_older(stand: Stand, before: [Stand], fates: [Fate]) -> Bool {
   fates.size == before.size and any at, was in before {
     was.species == stand.species
       and stand.age == was.age + 1
@@ -535,7 +537,7 @@ spec fn survivors_remain(was: Stand, fate: Fate, after: [Stand]) -> Bool {
 }
 
 // Whether the stand is new, and no bigger than the seed that has left its bank.
-spec fn came_from(stand: Stand, before: [SeedBank], after: [SeedBank]) -> Bool {
+spec fn is_new_from_seed(stand: Stand, before: [SeedBank], after: [SeedBank]) -> Bool {
   at = Int(stand.species)
   stand.age == 0
     and at < before.size

@@ -1,6 +1,6 @@
 // The player's standing orders, and how they're carried out.
 import ./chance { Count }
-import ./garden { Garden, Stirring, tells_of }
+import ./garden { Garden, Stirring, has_stirring }
 import ./notebook { Notebook }
 import ./orders { Amount, StandingOrder, Task, places_in }
 import ./patch { is_undisturbed }
@@ -133,9 +133,12 @@ pub fn Routine.warns_of_waking(
   // A patch that the list didn't pour on is as the status saw it, and the forecast has the others.
   spec was = (old garden).patch(place)
   prove all_places.has(place)
-  prove if could_wake and garden.patch(place).soak == was.soak { tells_of(status, species, place) }
+  prove if could_wake and garden.patch(place).soak == was.soak {
+    has_stirring(status, species, place)
+  }
+
   prove if could_wake and garden.patch(place).soak > was.soak {
-    tells_of(forecast.stirrings, species, place)
+    has_stirring(forecast.stirrings, species, place)
   }
 
   not could_wake
