@@ -13,6 +13,7 @@ import ./patch { Story }
 import ./place { Place, all_places, patch_count }
 import ./routine { ListRefusal, Routine, most_orders }
 import ./sifting
+import ./sowing { sow_and_note }
 import ./species { Species }
 import ./wording { capitalized, listed, whereabouts, wrapped }
 
@@ -174,8 +175,7 @@ fn Game.do_chore(edit self, chore: Chore) -> List<Text> {
 }
 
 fn Game.sow(edit self, species: Species, places: [Place], count: Count) -> List<Text> {
-  @garden.sow(species, places, count)
-  @notebook.note_sowing(species, places, count)
+  sow_and_note(species, places, count, edit @garden, edit @notebook)
   sown = "{count * places.size} {species.name} seed in {whereabouts(places)}"
   wrapped("You sow {sown}. The tin has {@garden.in_tin(species)} left.")
 }

@@ -5,6 +5,7 @@ import ./notebook { Notebook }
 import ./orders { Amount, StandingOrder, Task, places_in }
 import ./patch { is_undisturbed }
 import ./place { Place, all_places }
+import ./sowing { sow_and_note }
 import ./species { Species }
 import ./wording { whereabouts, wrapped }
 
@@ -266,8 +267,7 @@ fn serve(task: Task, place: Place, edit garden: Garden, edit notebook: Notebook)
   match task {
     :water(dose) => garden.water([place], dose)
     :sow(species, count) => {
-      garden.sow(species, [place], count)
-      notebook.note_sowing(species, [place], count)
+      sow_and_note(species, [place], count, edit garden, edit notebook)
       count
     }
   }
