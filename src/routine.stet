@@ -1,4 +1,7 @@
-// The player's standing orders, and how they're carried out.
+// The player's list of standing orders. Its parts carry it out, forecast it, put both in words, and
+// prove that the forecast can be trusted.
+part routine/forecast, routine/report, routine/promises
+
 import ./chance { Count }
 import ./garden { Garden, Stirring, has_stirring }
 import ./notebook { Notebook }
@@ -51,13 +54,6 @@ pub fn Routine.put_first(edit self, number: Amount) {
   @orders.insert(0, order)
 }
 
-pub fn Routine.listing(self) -> List<Text> {
-  if @orders.is_empty() { return ["No standing orders."] }
-  var lines = List<Text>()
-  for at, order in @orders { lines += wrapped("{at + 1}. {order.words}") }
-  lines
-}
-
 // What a standing order did in one season. It spends liters or seeds, as its task says.
 pub data Outcome { task: Task, spent: Count = 0, skipped: List<Place> = [] }
 
@@ -89,68 +85,6 @@ spec fn is_only_tended(before: Garden, after: Garden) -> Bool {
     is_undisturbed(before.patch(place), after.patch(place))
       and after.patch(place).soak >= before.patch(place).soak
   }
-}
-
-// What each order will do, and what could then wake in the patches that the list has poured on.
-pub data Forecast { outcomes: List<Outcome> = [], stirrings: List<Stirring> = [] }
-
-// A rehearsal on copies, so that it can't differ from the real thing.
-pub fn Routine.forecast(self, garden: Garden, notebook: Notebook) -> Forecast {
-  require not garden.is_over()
-
-  if @orders.is_empty() { return Forecast {} }
-  var trial_garden = copy garden, trial_notebook = copy notebook
-  outcomes = @carry_out(edit trial_garden, edit trial_notebook)
-  watered = all_places.filter(place => trial_garden.patch(place).soak > garden.patch(place).soak)
-  Forecast { outcomes, stirrings: trial_garden.stirrings(watered) }
-}
-
-// Nothing calls this. It's here to state a rule about two calls.
-pub fn Routine.forecast_comes_true(self, edit garden: Garden, edit notebook: Notebook) -> Bool {
-  require not garden.is_over()
-  claim result
-
-  forecast = @forecast(garden, notebook)
-  @carry_out(edit garden, edit notebook) == forecast.outcomes
-}
-
-// Nor does anything call this. The status or the forecast warns of all that could wake once the
-// list has run.
-pub fn Routine.warns_of_waking(
-  self,
-  species: Species,
-  place: Place,
-  edit garden: Garden,
-  edit notebook: Notebook,
-) -> Bool {
-  require not garden.is_over()
-  claim result
-
-  status = garden.stirrings(all_places)
-  forecast = @forecast(garden, notebook)
-  _ = @carry_out(edit garden, edit notebook)
-  could_wake = garden.patch(place).could_wake(species, garden.season())
-
-  // A patch that the list didn't pour on is as the status saw it, and the forecast has the others.
-  spec was = (old garden).patch(place)
-  prove all_places.has(place)
-  prove if could_wake and garden.patch(place).soak == was.soak {
-    has_stirring(status, species, place)
-  }
-
-  prove if could_wake and garden.patch(place).soak > was.soak {
-    has_stirring(forecast.stirrings, species, place)
-  }
-
-  not could_wake
-    or (status + forecast.stirrings).any(each => each.species == species and each.places.has(place))
-}
-
-pub fn Routine.would_fall_short(self, garden: Garden, notebook: Notebook) -> Bool {
-  require not garden.is_over()
-  claim result == any outcome in @forecast(garden, notebook).outcomes { outcome.skipped.size > 0 }
-
-  @forecast(garden, notebook).outcomes.any(outcome => not outcome.skipped.is_empty())
 }
 
 fn is_due(order: StandingOrder, garden: Garden) -> Bool {
@@ -271,29 +205,4 @@ fn serve(task: Task, place: Place, edit garden: Garden, edit notebook: Notebook)
       count
     }
   }
-}
-
-pub table Tense | pour: Str   | sow: Str   | skip: Str {
-  past          | "poured"    | "sowed"    | "skipped"
-  future        | "will pour" | "will sow" | "skip"
-}
-
-// Gives a line for each order that served or skipped a patch.
-pub fn report(outcomes: [Outcome], tense: Tense) -> List<Text> {
-  var lines = List<Text>()
-  for at, outcome in outcomes {
-    if outcome.spent == 0 and outcome.skipped.is_empty() { continue }
-    var deeds = match outcome.task {
-      :water(_) => "{tense.pour} {outcome.spent} L"
-      :sow(species, _) => "{tense.sow} {outcome.spent} {species.name} seed"
-    }
-
-    if not outcome.skipped.is_empty() {
-      deeds += ", and {tense.skip} {whereabouts(outcome.skipped)}"
-    }
-
-    lines.push("Order {at + 1} {deeds}.")
-  }
-
-  lines
 }
