@@ -1,21 +1,21 @@
 // One game, as a conversation: a line comes in, and lines go out.
-import ./calendar { year_of, years }
 import ./chance { Count }
 import ./closeup
 import ./ending
-import ./garden { Dose, Garden, Refusal, Stirring, barrel_liters, is_pulled }
+import ./garden { Dose, Garden, Refusal, is_pulled }
 import ./guide
 import ./maps
 import ./news
 import ./notebook { Notebook }
 import ./orders { Chart, Chore, Order }
 import ./patch { Story }
-import ./place { Place, all_places, patch_count }
+import ./place { Place, patch_count }
 import ./routine { ListRefusal, Routine, most_orders }
 import ./sifting
 import ./sowing { sow_and_note }
 import ./species { Species }
-import ./wording { capitalized, listed, whereabouts, wrapped }
+import ./status
+import ./wording { stirring_seed, whereabouts, wrapped }
 
 const introduction = """
   The ground looks bare, but it's full of seed that's waiting for the right rain. You have one
@@ -187,8 +187,9 @@ fn Game.water(edit self, places: [Place], dose: Dose) -> List<Text> {
   }
 
   if poured == 0 { return ["It has had that much already."] }
-  ["You pour {poured} L. The barrel has {@garden.barrel} left."]
-    + wake_warning("That's", @garden.stirrings(places))
+  lines: List<Text> = ["You pour {poured} L. The barrel has {@garden.barrel} left."]
+  seed = stirring_seed(@garden.stirrings(places)) else return lines
+  lines + wrapped("That's enough to wake any {seed}.")
 }
 
 fn Game.pull(edit self, species: Species, places: [Place]) -> List<Text> {
@@ -199,22 +200,10 @@ fn Game.pull(edit self, species: Species, places: [Place]) -> List<Text> {
   wrapped("You pull {pulled}, and shake out {haul.seeds} seed. The tin has {in_tin}.")
 }
 
-fn wake_warning(subject: Str, stirrings: [Stirring]) -> List<Text> {
-  var names_by_places = Map<List<Place>, List<Text>>()
-  for stirring in stirrings {
-    names_by_places.get_or_insert(stirring.places, []).push(stirring.species.name)
-  }
+fn Game.standing_orders(self) -> List<Text> { @routine.listing() + @forecast_lines() }
 
-  groups = names_by_places.map((ready, names) => "{listed(names)} in {whereabouts(ready)}")
-  if groups.is_empty() { [] } else { wrapped("{subject} enough to wake any {groups.join("; ")}.") }
-}
-
-fn Game.standing_orders(self) -> List<Text> { @routine.listing() + @forecast() }
-
-fn Game.forecast(self) -> List<Text> {
-  forecast = @routine.forecast(@garden, @notebook)
-  routine.report(forecast.outcomes, :future)
-    + wake_warning("Standing orders will pour", forecast.stirrings)
+fn Game.forecast_lines(self) -> List<Text> {
+  routine.report_forecast(@routine.forecast(@garden, @notebook))
 }
 
 fn Game.sift(edit self, place: Place) -> List<Text> {
@@ -257,7 +246,7 @@ fn Game.pass_season(edit self) -> List<Text> {
   outcomes = @routine.carry_out(edit @garden, edit @notebook)
   @last_season = @garden.pass_season()
   @notebook.note_season(@last_season)
-  routine.report(outcomes, :past) + news.report(turn, @last_season)
+  routine.report_done(outcomes) + news.report(turn, @last_season)
 }
 
 fn Game.draw(self, chart: Chart) -> List<Text> {
@@ -273,23 +262,5 @@ fn Game.overview(self) -> List<Text> {
   if @garden.is_over() { return lines }
 
   lines.push("")
-  lines += @status() + wake_warning("The ground is wet", @garden.stirrings(all_places))
-  lines + @thirst_warning() + @forecast()
-}
-
-fn Game.status(self) -> List<Text> {
-  date = "{@garden.season().name.upper_ascii()}, year {year_of(@garden.turn())} of {years}"
-  supplies = "Barrel: {@garden.barrel} of {barrel_liters} L. Sifts: {@garden.sifts_left}"
-  [
-    "{date}. {supplies}. Blossoms: {@garden.blossoms.with_commas()}.",
-    "{capitalized(@garden.outlook().name)} year. This season's rain: {@garden.rain()} L a patch.",
-  ]
-}
-
-fn Game.thirst_warning(self) -> List<Text> {
-  season = @garden.season()
-  thirsty = all_places.filter(place => @garden.patch(place).shortfall(season) > 0)
-  if thirsty.is_empty() { return [] }
-  liters = thirsty.sum(place => @garden.patch(place).shortfall(season))
-  ["Thirsty: {whereabouts(thirsty)}. 'water all' would take {liters} L."]
+  lines + status.report(@garden) + @forecast_lines()
 }

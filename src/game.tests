@@ -1,7 +1,9 @@
 import random
+import ./place { all_places }
 import ./stand { Stand }
 import ./weather { Weather }
 import ./wild
+import ./wording { capitalized }
 
 // Plays the lines, and returns the reply to the last.
 fn after(lines: [Str], plot: u32 = 1) -> Text {
@@ -216,7 +218,7 @@ fn check_stirrings(edit game: Game, places: [Place]) {
   before = copy game
   _ = game.reply("wait")
   for place in places {
-    told = wake_warning("It's", before.garden.stirrings([place])).join(" ")
+    told = stirring_seed(before.garden.stirrings([place])) else ""
     sproutings = game.last_season[place.index()].sproutings
     is_thirsty = before.garden.patch(place).shortfall(before.garden.season()) > 0
     for species in Species.all {
@@ -460,7 +462,9 @@ fn check_pull(edit game: Game, species: Species, rows: Int) {
     expect gain == if kind == species { seeds } else { 0 }
   }
 
-  expect game.status() == before.status() and game.notebook == before.notebook
+  // The status begins with the date, the barrel, the sifts, the score and the weather.
+  expect status.report(game.garden)[..2] == status.report(before.garden)[..2]
+  expect game.notebook == before.notebook
   expect reply
     == if plants == 0 {
       "There's no {species.name} there to pull."

@@ -10,7 +10,7 @@ import ./patch { is_undisturbed }
 import ./place { Place, all_places }
 import ./sowing { sow_and_note }
 import ./species { Species }
-import ./wording { whereabouts, wrapped }
+import ./wording { stirring_seed, whereabouts, wrapped }
 
 pub const most_orders = 20
 

@@ -1,5 +1,6 @@
 // Helpers for putting sentences together.
 import unicode/wrapping
+import ./garden { Stirring }
 import ./place { Place }
 
 // Gives "a", "a and b" or "a, b and c".
@@ -12,6 +13,18 @@ pub fn listed(items: [Text], conjunction: Str = "and") -> Text {
 // Names a few patches, and only counts more than that.
 pub fn whereabouts(places: [Place]) -> Text {
   if places.size > 4 { "{places.size} patches" } else { listed(places.map(place => "{place}")) }
+}
+
+// Gives a phrase such as "poppy in C3 and D3; lupine and hedgehog in D3", or none if nothing could
+// wake. Species that could wake in just the same patches are named together.
+pub fn stirring_seed(stirrings: [Stirring]) -> Text? {
+  var names_by_places = Map<List<Place>, List<Text>>()
+  for stirring in stirrings {
+    names_by_places.get_or_insert(stirring.places, []).push(stirring.species.name)
+  }
+
+  groups = names_by_places.map((places, names) => "{listed(names)} in {whereabouts(places)}")
+  if groups.is_empty() { none } else { groups.join("; ") }
 }
 
 pub fn capitalized(word: Str) -> Text { word[..1].upper_ascii() + word[1..] }

@@ -8,13 +8,21 @@ pub fn Routine.listing(self) -> List<Text> {
   lines
 }
 
-pub table Tense | pour: Str   | sow: Str   | skip: Str {
-  past          | "poured"    | "sowed"    | "skipped"
-  future        | "will pour" | "will sow" | "skip"
+pub fn report_done(outcomes: [Outcome]) -> List<Text> { outcome_lines(outcomes, :past) }
+
+pub fn report_forecast(forecast: Forecast) -> List<Text> {
+  lines = outcome_lines(forecast.outcomes, :future)
+  seed = stirring_seed(forecast.stirrings) else return lines
+  lines + wrapped("Standing orders will pour enough to wake any {seed}.")
+}
+
+table Tense | pour: Str   | sow: Str   | skip: Str {
+  past      | "poured"    | "sowed"    | "skipped"
+  future    | "will pour" | "will sow" | "skip"
 }
 
 // Gives a line for each order that served or skipped a patch.
-pub fn report(outcomes: [Outcome], tense: Tense) -> List<Text> {
+fn outcome_lines(outcomes: [Outcome], tense: Tense) -> List<Text> {
   var lines = List<Text>()
   for at, outcome in outcomes {
     if outcome.spent == 0 and outcome.skipped.is_empty() { continue }
