@@ -1,8 +1,9 @@
-// One game, as a conversation: a line comes in, and lines go out.
+// One game, as a conversation: a line comes in, and lines go out. This module runs the orders, and
+// leaves their words to others.
 import ./chance { Count }
 import ./closeup
 import ./ending
-import ./garden { Dose, Garden, Refusal, is_pulled }
+import ./garden { Garden, Refusal, is_pulled }
 import ./guide
 import ./maps
 import ./news
@@ -10,20 +11,12 @@ import ./notebook { Notebook }
 import ./orders { Chart, Chore, Order }
 import ./patch { Story }
 import ./place { Place, patch_count }
-import ./routine { ListRefusal, Routine, most_orders }
+import ./replies
+import ./routine { ListRefusal, Routine }
 import ./sifting
 import ./sowing { sow_and_note }
 import ./species { Species }
 import ./status
-import ./wording { stirring_seed, whereabouts, wrapped }
-
-const introduction = """
-  The ground looks bare, but it's full of seed that's waiting for the right rain. You have one
-  barrel, a tin of seed and thirty years. Make it bloom. But take care: water at the wrong time,
-  and the garden will wake up only to die.
-  """
-
-const nowhere = "There's no such patch just now."
 
 pub type Game {
   number: u32,
@@ -45,15 +38,7 @@ pub fn Game.is_finished(self) -> Bool {
   @has_quit or @garden.is_over()
 }
 
-pub fn Game.opening(self) -> List<Text> {
-  var lines: List<Text> = ["THE SLEEPING DESERT GARDEN, plot {@number}", ""]
-  lines += wrapped(introduction)
-  lines.push("")
-  lines += guide.help()
-  lines.push("")
-  lines + @overview()
-}
-
+pub fn Game.opening(self) -> List<Text> { guide.welcome(@number) + [""] + @overview() }
 pub fn Game.closing(self) -> List<Text> { ending.summary(@number, @garden) }
 
 pub fn Game.reply(edit self, line: Str) -> List<Text> {
@@ -73,9 +58,8 @@ pub fn Game.reply(edit self, line: Str) -> List<Text> {
   some(given) = order else return []
   @obey(given) catch failure {
     match failure {
-      Refusal(refusal) => wrapped(excuse(refusal))
-      ListRefusal(:full) => ["You can have only {most_orders} standing orders."]
-      ListRefusal(:no_such_order(number)) => ["There's no standing order {number}."]
+      Refusal(refusal) => replies.refused_by_garden(refusal)
+      ListRefusal(refusal) => replies.refused_by_list(refusal)
     }
   }
 }
@@ -155,49 +139,24 @@ fn Game.obey(edit self, order: Order) -> List<Text> {
   }
 }
 
-fn excuse(refusal: Refusal) -> Text {
-  match refusal {
-    :too_little_water(needed, left) =>
-      "Nothing poured: that takes {needed} L, and the barrel has {left}."
-    :too_little_seed(species, needed, left) =>
-      "Nothing sown: that takes {needed} {species.name} seed, and the tin has {left}."
-    :no_more_sifting => "There's no time for more sifting this season."
-  }
-}
-
 fn Game.do_chore(edit self, chore: Chore) -> List<Text> {
   places = orders.places_in(chore.areas, @garden)
-  if places.is_empty() { return [nowhere] }
+  if places.is_empty() { return [replies.no_such_patch] }
   match chore.task {
-    :sow(species, count) => @sow(species, places, count)
-    :water(dose) => @water(places, dose)
+    :sow(species, count) => {
+      sow_and_note(species, places, count, edit @garden, edit @notebook)
+      replies.sown(species, places, count, @garden)
+    }
+    :water(dose) => {
+      poured = @garden.water(places, dose)
+      replies.watered(places, dose, poured, @garden)
+    }
   }
-}
-
-fn Game.sow(edit self, species: Species, places: [Place], count: Count) -> List<Text> {
-  sow_and_note(species, places, count, edit @garden, edit @notebook)
-  sown = "{count * places.size} {species.name} seed in {whereabouts(places)}"
-  wrapped("You sow {sown}. The tin has {@garden.in_tin(species)} left.")
-}
-
-fn Game.water(edit self, places: [Place], dose: Dose) -> List<Text> {
-  poured = @garden.water(places, dose)
-  if poured == 0 and dose == :as_needed {
-    return ["Nothing there is thirsty. To wake seed, give an amount: water C3 to 30"]
-  }
-
-  if poured == 0 { return ["It has had that much already."] }
-  lines: List<Text> = ["You pour {poured} L. The barrel has {@garden.barrel} left."]
-  seed = stirring_seed(@garden.stirrings(places)) else return lines
-  lines + wrapped("That's enough to wake any {seed}.")
 }
 
 fn Game.pull(edit self, species: Species, places: [Place]) -> List<Text> {
   haul = @garden.pull(species, places)
-  if haul.places.is_empty() { return ["There's no {species.name} there to pull."] }
-  pulled = "{haul.plants} {species.name} in {whereabouts(haul.places)}"
-  in_tin = @garden.in_tin(species)
-  wrapped("You pull {pulled}, and shake out {haul.seeds} seed. The tin has {in_tin}.")
+  replies.pulled(species, haul, @garden)
 }
 
 fn Game.standing_orders(self) -> List<Text> { @routine.listing() + @forecast_lines() }
@@ -230,7 +189,7 @@ fn Game.wait(edit self, seasons: Count) -> List<Text> {
   for passed in 0..seasons {
     if @garden.is_over() { break }
     if passed > 0 and @routine.would_fall_short(@garden, @notebook) {
-      lines.push("Stopped after {passed} of {seasons} seasons: standing orders would fall short.")
+      lines.push(replies.wait_stopped(passed, seasons))
       break
     }
 

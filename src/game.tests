@@ -3,7 +3,7 @@ import ./place { all_places }
 import ./stand { Stand }
 import ./weather { Weather }
 import ./wild
-import ./wording { capitalized }
+import ./wording { capitalized, stirring_seed, whereabouts }
 
 // Plays the lines, and returns the reply to the last.
 fn after(lines: [Str], plot: u32 = 1) -> Text {

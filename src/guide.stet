@@ -1,10 +1,25 @@
-// The help, and a field guide that's written from the same tables that the garden runs on.
+// The welcome, the help and the field guide. Each species' figures come from the tables that the
+// garden runs on. But `advice` and the lines below the summary's table are written by hand, so read
+// them again when a table or a rule changes. guide.tests checks the last two of those lines.
 import unicode
 import ./calendar { Season, seasons_a_year }
 import ./garden { percent_gathered, sifts_a_season }
 import ./patch { room_for }
 import ./species { Species, drought_liters }
 import ./wording { capitalized, listed, wrapped }
+
+const introduction = """
+  The ground looks bare, but it's full of seed that's waiting for the right rain. You have one
+  barrel, a tin of seed and thirty years. Make it bloom. But take care: water at the wrong time,
+  and the garden will wake up only to die.
+  """
+
+pub fn welcome(plot: u32) -> List<Text> {
+  var lines: List<Text> = ["THE SLEEPING DESERT GARDEN, plot {plot}", ""]
+  lines += wrapped(introduction)
+  lines.push("")
+  lines + help()
+}
 
 pub fn help() -> List<Text> {
   text = """
