@@ -116,7 +116,7 @@ fn parse_sow(words: [Str]) -> Chore {
   species = parse_species(words[0])
   areas = parse_areas(words[1..last])
   count = parse_amount(words[last])
-  if mixes_species(species, areas) { fail Mistake.mixed_species }
+  refuse_mixed_species(species, areas)
   Chore { task: :sow(species, count), areas }
 }
 
@@ -139,14 +139,19 @@ fn parse_pull(words: [Str]) -> Order {
   if words.size < 2 { fail Mistake.usage("pull poppy C3") }
   species = parse_species(words[0])
   areas = parse_areas(words[1..])
-  if mixes_species(species, areas) { fail Mistake.mixed_species }
+  refuse_mixed_species(species, areas)
   :pull(species, areas)
 }
 
 // `pull poppy, lupine C3` reads as two species in C3, but would pull poppies wherever lupine grows.
-fn mixes_species(species: Species, areas: [Area]) -> Bool {
-  areas.any(area => area is :growing(other) and other != species)
-    and areas.any(area => area is :block(_) | :shade)
+// A sowing can be misread in the same way, but a watering has no species of its own to confuse.
+//
+// This isn't part of `parse_areas`, because a bad species, patch or amount has to be told of first,
+// and a sowing's amount comes after its patches. So call it once the whole order has been read.
+// The claim on `parse` fails if a sowing or a pull leaves it out.
+fn refuse_mixed_species(species: Species, areas: [Area]) {
+  names_another = areas.any(area => area is :growing(other) and other != species)
+  if names_another and areas.any(area => area is :block(_) | :shade) { fail Mistake.mixed_species }
 }
 
 fn parse_every(words: [Str]) -> StandingOrder {
