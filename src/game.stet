@@ -33,6 +33,7 @@ pub fn Game.new(number: u32) -> Game {
 }
 
 pub fn Game.is_finished(self) -> Bool {
+  // Thirty years is written out, and not as `seasons_a_game`, so that the claim checks that too.
   claim result == (@has_quit or @garden.seasons_passed == 30 * 4)
 
   @has_quit or @garden.is_over()
@@ -74,7 +75,7 @@ spec fn took_its_time(order: Order, before: Game, after: Game) -> Bool {
 // orders that would fall short may cut the wait short.
 spec fn waited(seasons: Int, before: Game, after: Game) -> Bool {
   (start, now) = (before.garden.seasons_passed, after.garden.seasons_passed)
-  end = min(start + seasons, 30 * 4)
+  end = min(start + seasons, 30 * 4)  // A wrong `seasons_a_game` mustn't change this too.
   now == end
     or (start < now < end
       and not before.routine.orders.is_empty()

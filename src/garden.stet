@@ -147,7 +147,9 @@ fn Garden.liters_for(self, place: Place, dose: Dose) -> Liters {
   }
 }
 
-// What a dose comes to in one patch.
+// What a dose comes to in one patch. Claims use this, so it needs an answer for every garden, even
+// a finished one, which has no season. `liters_for` needs no such case, since a finished game takes
+// no orders, and `season` would stop it with a panic if one did.
 pub spec fn Garden.due(self, place: Place, dose: Dose) -> Int {
   patch = @patch(place)
   match dose {

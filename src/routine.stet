@@ -22,6 +22,7 @@ pub type ListRefusal = full | no_such_order(Amount)
 pub fn Routine.new() -> Routine { Routine {} }
 
 pub fn Routine.add(edit self, take order: StandingOrder) {
+  // The limit is written out, and not as `most_orders`, so that the claim checks that too.
   claim fails == ((old @orders).size == 20)
   claim identical(@orders, if fails { old @orders } else { old @orders + [order] })
 
