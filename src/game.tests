@@ -1,16 +1,10 @@
 import random
 import ./place { all_places }
+import ./playing { after, draw_species, expect_same_garden, poppy_beds }
 import ./stand { Stand }
 import ./weather { Weather }
 import ./wild
 import ./wording { capitalized, stirring_seed, whereabouts }
-
-// Plays the lines, and returns the reply to the last.
-fn after(lines: [Str], plot: u32 = 1) -> Text {
-  var game = Game(plot), reply = List<Text>()
-  for line in lines { reply = game.reply(line) }
-  reply.join("\n")
-}
 
 test "sowing, watering and sifting each say what they did" {
   expect after(["sow poppy c3:d3 50"])
@@ -48,7 +42,7 @@ test "a refused order says why, and costs nothing" {
 }
 
 test "the status warns of thirst, and watering ends it" {
-  lines: List<Str> = ["sow poppy c3:d3 50", "water c3:d3 to 30", "wait 2"]
+  lines = poppy_beds(seasons: 2)
   expect after(lines).ends_with("Thirsty: C3 and D3. 'water all' would take 30 L.")
   expect after(lines + ["water all", "wait"]).contains("Blossoms: 40.")
 }
@@ -72,7 +66,7 @@ test "the status gives the garden's own figures, in every season" {
 }
 
 test "the map shows the season that has just passed" {
-  lines: List<Str> = ["sow poppy c3:d3 50", "water c3:d3 to 30", "wait 2", "water c3", "wait"]
+  lines = poppy_beds(seasons: 2) + ["water c3", "wait"]
   expect after(lines + ["map"]).lines()[3].starts_with("3  .     .     P*    x     .")
   expect after(lines + ["wait", "map"]).lines()[3].starts_with("3  .     .     .     .     .")
 }
@@ -207,9 +201,7 @@ test "each typed order reaches the garden and the estimate, once" (number: u32, 
     // Both have to refuse, or they'd differ.
     do_by_hand(step, edit garden, edit notebook) catch _ {}
     expect game.notebook == notebook
-    expect (game.garden.barrel, game.garden.sifts_left) == (garden.barrel, garden.sifts_left)
-    expect Species.all.all(species => game.garden.in_tin(species) == garden.in_tin(species))
-    expect all_places.all(place => game.garden.patch(place) == garden.patch(place))
+    expect_same_garden(game.garden, garden)
   }
 }
 
@@ -238,7 +230,7 @@ test "the game names all the seed that a season will wake, and none that it's su
   var game = Game(number), whim = random.new(number)
   while not game.is_finished() {
     for place in all_places[..2] {
-      _ = game.reply("sow {Species.all[whim.below(Species.all.size)].name} {place} 5")
+      _ = game.reply("sow {draw_species(edit whim).name} {place} 5")
       if whim.below(2) == 0 { _ = game.reply("water {place} to {whim.between(25, 65)}") }
       if whim.below(4) > 0 { _ = game.reply("water {place}") }
     }
@@ -372,7 +364,7 @@ test "the list ends with the forecast, which follows what's done by hand" {
 }
 
 test "the forecast ends the status, whose other lines describe the garden as it is" {
-  lines: List<Str> = ["sow poppy c3:d3 50", "water c3:d3 to 30", "wait 2"]
+  lines = poppy_beds(seasons: 2)
   routine: List<Str> = ["every spring water all", "every spring water a1 to 60"]
   expect after(lines + routine + ["map"])
     == after(lines + ["map"])
@@ -412,18 +404,16 @@ test "thirst that no standing order covers doesn't stop a wait" {
   expect reply.contains("died of thirst, in C3") and reply.contains("AUTUMN, year 2")
 }
 
-const poppy_bed: List<Text> = ["sow poppy c3:d3 50", "water c3:d3 to 30", "wait"]
-
 test "seedlings are pulled like other plants, but give no seed" {
-  expect after(poppy_bed + ["pull poppy all"])
+  expect after(poppy_beds(seasons: 1) + ["pull poppy all"])
     == "You pull 40 poppy in C3 and D3, and shake out 0 seed. The tin has 100."
-  expect after(poppy_bed + ["pull poppy all", "wait 2"]).contains("Blossoms: 0.")
-  expect after(poppy_bed + ["wait", "pull poppy all"])
+  expect after(poppy_beds(seasons: 1) + ["pull poppy all", "wait 2"]).contains("Blossoms: 0.")
+  expect after(poppy_beds(seasons: 2) + ["pull poppy all"])
     == "You pull 40 poppy in C3 and D3, and shake out 160 seed. The tin has 260."
 }
 
 test "flowers that have gone to seed can't be pulled, and stay on the map" {
-  lines = poppy_bed + ["wait", "water c3", "wait"]
+  lines = poppy_beds(seasons: 2) + ["water c3", "wait"]
   expect after(lines + ["pull poppy all"]) == "There's no poppy there to pull."
   expect after(lines + ["pull poppy all", "map"]) == after(lines + ["map"])
 }
@@ -484,9 +474,9 @@ test "in every season of a busy game, a pull changes only those plants and the t
       check_pull(edit trial, species, 6)
     }
 
-    check_pull(edit game, Species.all[whim.below(Species.all.size)], 1 + whim.below(3))
+    check_pull(edit game, draw_species(edit whim), 1 + whim.below(3))
     place = all_places[whim.below(all_places.size)]
-    _ = game.reply("sow {Species.all[whim.below(Species.all.size)].name} {place} 10")
+    _ = game.reply("sow {draw_species(edit whim).name} {place} 10")
     _ = game.reply("water {place} to 60")
     _ = game.reply("wait")
   }
@@ -516,7 +506,7 @@ test "just the orders that mix another species with patches are refused, at no c
         reply = game.reply(form.replace("_", words.join(" ")))
         is_refused = reply == ["One species at a time: don't mix another in with the patches."]
         if words.any(word => patch_words.has(word)) and words.any(word => other_species.has(word)) {
-          expect all_places.all(place => game.garden.patch(place) == before.garden.patch(place))
+          expect_same_garden(game.garden, before.garden)
           expect game.overview() == before.overview() and is_refused
         } else {
           expect not is_refused

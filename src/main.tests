@@ -1,5 +1,6 @@
 // These tests run the real main on a simulated machine.
 import server/scenarios { CommandResult, becomes_true, run_command, start_command }
+import ./playing { poppy_beds }
 
 fn with_game(scene: fn()) { scenarios.run(main, autostart: false, scene) }
 
@@ -551,7 +552,6 @@ fn check_after(setup: [Str], typed: [Str], expected: Str) {
   })
 }
 
-const two_beds: List<Text> = ["sow poppy C3:D3 50", "water C3:D3 to 30", "wait 2"]
 const poppy_row: List<Text> = ["sow poppy A2:H2 25", "water A2:H2 to 30", "wait 2"]
 
 const two_shrubs: List<Text> = [
@@ -595,7 +595,7 @@ test "a pull fills the tin, and leaves the soil and the news alone" with scenari
     After 3 seasons, plot 1 has had 0 blossoms.
     Left alone, it would have had 0.
     """
-  check_after(two_beds, typed, expected)
+  check_after(poppy_beds(seasons: 2), typed, expected)
 }
 
 test "pulled plants leave the map, the thirst and the forecast, and their seed can be sown"
@@ -642,7 +642,7 @@ test "pulled plants leave the map, the thirst and the forecast, and their seed c
     After 2 seasons, plot 1 has had 0 blossoms.
     Left alone, it would have had 0.
     """
-  check_after(two_beds, typed, expected)
+  check_after(poppy_beds(seasons: 2), typed, expected)
 }
 
 test "a pull names just the patches that had the species" with scenarios {
@@ -868,7 +868,7 @@ test "bad pulls are refused, and the help tells of pulling" with scenarios {
     After 2 seasons, plot 1 has had 0 blossoms.
     Left alone, it would have had 0.
     """
-  check_after(two_beds, typed, expected)
+  check_after(poppy_beds(seasons: 2), typed, expected)
 }
 
 // The rest are the owner's examples of what the game has to refuse, warn of or explain.

@@ -2,6 +2,7 @@
 import random
 import ./game { Game }
 import ./place { all_places }
+import ./playing { draw_species, expect_same_garden }
 import ./species { Species }
 import ./wording { listed }
 
@@ -139,9 +140,7 @@ test "standing orders do what typing them would, and just what was forecast" {
     seasons = whim.between(1, 4)
     expect news_in(game.reply("wait {seasons}")) == wait_by_hand(entries, seasons, edit by_hand)
     expect game.notebook == by_hand.notebook
-    expect game.garden.barrel == by_hand.garden.barrel
-    expect Species.all.all(kind => game.garden.in_tin(kind) == by_hand.garden.in_tin(kind))
-    expect all_places.all(place => game.garden.patch(place) == by_hand.garden.patch(place))
+    expect_same_garden(game.garden, by_hand.garden)
   }
 }
 
@@ -169,7 +168,7 @@ test "no seed sprouts that neither the status nor the forecast warned of" {
     _ = game.reply("cancel {whim.between(1, 8)}")
     _ = game.reply("every {entry.year} {entry.when} {entry.typed_for(entry.patches)}")
     _ = game.reply(draw_entry(edit whim).typed_for("a1"))
-    _ = game.reply("pull {Species.all[whim.below(Species.all.size)].name} b2")
+    _ = game.reply("pull {draw_species(edit whim).name} b2")
     status = game.reply("map")
     before = copy game.garden
     _ = game.reply("wait")
