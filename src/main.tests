@@ -4,6 +4,17 @@ import ./playing { poppy_beds }
 
 fn with_game(scene: fn()) { scenarios.run(main, autostart: false, scene) }
 
+// Plays `setup` and then `typed`, and checks all that's printed after the setup's replies, down to
+// the closing lines. Each subject keeps its transcripts with its other tests.
+pub fn check_transcript(typed: [Str], expected: Str, setup: [Str] = [], plot: u32 = 1) {
+  with_game(() => {
+    set_up = run_command("--plot {plot}", input: setup.join("\n"))
+    (before, _) = set_up.stdout.cut_text("\nAfter ")
+    played = run_command("--plot {plot}", input: (setup + typed).join("\n"))
+    expect played == CommandResult { stdout: "{before}\n{expected}\n\n" }
+  })
+}
+
 test "it answers each line as it arrives, and stops at quit" with scenarios {
   with_game(() => {
     process = start_command("--plot 1")
@@ -32,17 +43,53 @@ test "a random plot can be played again by its number" with scenarios {
   })
 }
 
-test "a bad plot number is refused" with scenarios {
-  with_game(() => expect run_command("--plot {each("-1", "x", "4294967296")}").exit_code == 2)
+test "a game opens with the welcome, the help, the map and the status" with scenarios {
+  opening = """
+    THE SLEEPING DESERT GARDEN, plot 1
+
+    The ground looks bare, but it's full of seed that's waiting for the right rain.
+    You have one barrel, a tin of seed and thirty years. Make it bloom. But take
+    care: water at the wrong time, and the garden will wake up only to die.
+
+    sow poppy C3 40    sow 40 seeds from your tin in each patch named
+    water C3 to 30     top up this season's rain to 30 liters
+    water C3 10        pour 10 liters on each patch named
+    water all          give thirsty plants just what they lack
+    pull poppy C3      pull up those plants. Only grown ones give your tin seed.
+    sift C3            count the seed in a patch, up to 3 times a season
+    look C3            see how a patch and its plants are doing
+    wait               let the season pass (or 'wait 4' for a year)
+    every autumn ...   make a sow or water order stand, for whenever autumn passes
+                       (or 'every season ...', or 'every wet spring ...')
+    orders             list standing orders ('cancel 2' drops one, 'first 2' moves
+                       it to the top). They run in that order, after your own.
+    map                show the plot ('map water' and 'map poppy' show more)
+    guide              list what wakes each species ('guide poppy' tells all)
+    quit               give up the garden. Games aren't saved.
+
+    In place of C3, sow, water and pull also take 'A1 C3', 'A1:C3', 'all', 'shade',
+    or a species for the patches where it's growing, as in 'water creosote'.
+    Each season, its rain falls first. Add to it if you dare, and then wait.
+    Every blossom scores, and 10% of a bloom's seed goes to your tin.
+
+       A     B     C     D     E     F     G     H                  Buried  Tin
+    1  ^     ^     ^     ^     ^     .     .     .     poppy          504?  200
+    2  .     .     .     .     .     .     .     .     lupine         252?  100
+    3  .     .     .     .     .     ~     ~     .     datura         252?  100
+    4  ~     ~     ~     .     ~     .     .     ~     ghostflower    168?    0
+    5  .     .     .     ~     .     .     .     .     brittlebush     22?   40
+    6  .     .     .     .     .     ^     ^     .     creosote        17?   40
+       p young  P grown  * bloomed  ! thirsty          hedgehog        22?   40
+       x died   . sand   ~ wash     ^ rock             saguaro          0?   40
+
+    AUTUMN, year 1 of 30. Barrel: 248 of 400 L. Sifts: 3. Blossoms: 0.
+    Ordinary year. This season's rain: 12 L a patch.
+    """
+  with_game(() => expect run_command("--plot 1").stdout.cut_text("\n\nAfter ").0 == opening)
 }
 
-// Next are the owner's examples of standing orders. This checks all that follows the opening.
-fn check_game(plot: u32, typed: [Str], expected: Str) {
-  with_game(() => {
-    played = run_command("--plot {plot}", input: typed.join("\n"))
-    expect played.exit_code == 0
-    expect played.stdout.cut_text(" L a patch.\n\n").1 == "{expected}\n\n"
-  })
+test "a bad plot number is refused" with scenarios {
+  with_game(() => expect run_command("--plot {each("-1", "x", "4294967296")}").exit_code == 2)
 }
 
 test "a routine raises poppies from autumn to spring" with scenarios {
@@ -93,7 +140,7 @@ test "a routine raises poppies from autumn to spring" with scenarios {
     After 3 seasons, plot 1 has had 40 blossoms.
     Left alone, it would have had 0.
     """
-  check_game(1, typed, expected)
+  check_transcript(typed, expected)
 }
 
 test "a short barrel is shared out patch by patch" with scenarios {
@@ -166,7 +213,7 @@ test "a short barrel is shared out patch by patch" with scenarios {
     After 1 season, plot 1 has had 0 blossoms.
     Left alone, it would have had 0.
     """
-  check_game(1, typed, expected)
+  check_transcript(typed, expected)
 }
 
 test "moving and canceling orders changes the forecast" with scenarios {
@@ -238,7 +285,7 @@ test "moving and canceling orders changes the forecast" with scenarios {
     After 1 season, plot 1 has had 0 blossoms.
     Left alone, it would have had 0.
     """
-  check_game(1, typed, expected)
+  check_transcript(typed, expected)
 }
 
 test "a wait stops when the barrel would run short" with scenarios {
@@ -318,7 +365,7 @@ test "a wait stops when the barrel would run short" with scenarios {
     After 5 seasons, plot 12 has had 137 blossoms.
     Left alone, it would have had 20.
     """
-  check_game(12, typed, expected)
+  check_transcript(typed, expected, plot: 12)
 }
 
 test "a wait stops when the tin would run short" with scenarios {
@@ -390,7 +437,7 @@ test "a wait stops when the tin would run short" with scenarios {
     After 3 seasons, plot 1 has had 0 blossoms.
     Left alone, it would have had 0.
     """
-  check_game(1, typed, expected)
+  check_transcript(typed, expected)
 }
 
 test "an order can be for one kind of year" with scenarios {
@@ -454,7 +501,7 @@ test "an order can be for one kind of year" with scenarios {
     After 5 seasons, plot 12 has had 14 blossoms.
     Left alone, it would have had 20.
     """
-  check_game(12, typed, expected)
+  check_transcript(typed, expected, plot: 12)
 }
 
 test "bad standing orders are refused" with scenarios {
@@ -517,7 +564,7 @@ test "bad standing orders are refused" with scenarios {
     After 0 seasons, plot 1 has had 0 blossoms.
     Left alone, it would have had 0.
     """
-  check_game(1, typed, expected)
+  check_transcript(typed, expected)
 }
 
 test "a twenty-first standing order is refused" with scenarios {
@@ -527,7 +574,7 @@ test "a twenty-first standing order is refused" with scenarios {
   replies.push("You can have only 20 standing orders.")
   replies.push(entries[..19].join("\n"))
   replies.push("After 0 seasons, plot 1 has had 0 blossoms.\nLeft alone, it would have had 0.")
-  check_game(1, typed.map(line => line[..]), replies.join("\n\n"))
+  check_transcript(typed.map(line => line[..]), replies.join("\n\n"))
 }
 
 test "the opening's help tells of standing orders" with scenarios {
@@ -540,16 +587,6 @@ test "the opening's help tells of standing orders" with scenarios {
     map                show the plot ('map water' and 'map poppy' show more)
     """
   with_game(() => expect run_command("--plot 1").stdout.contains("\n{help}\n"))
-}
-
-// Next are the owner's examples of pulling. Each checks all that's printed after its setup.
-fn check_after(setup: [Str], typed: [Str], expected: Str) {
-  with_game(() => {
-    set_up = run_command("--plot 1", input: setup.join("\n"))
-    (before, _) = set_up.stdout.cut_text("\nAfter ")
-    played = run_command("--plot 1", input: (setup + typed).join("\n"))
-    expect played == CommandResult { stdout: "{before}\n{expected}\n\n" }
-  })
 }
 
 const poppy_row: List<Text> = ["sow poppy A2:H2 25", "water A2:H2 to 30", "wait 2"]
@@ -595,7 +632,7 @@ test "a pull fills the tin, and leaves the soil and the news alone" with scenari
     After 3 seasons, plot 1 has had 0 blossoms.
     Left alone, it would have had 0.
     """
-  check_after(poppy_beds(seasons: 2), typed, expected)
+  check_transcript(typed, expected, setup: poppy_beds(seasons: 2))
 }
 
 test "pulled plants leave the map, the thirst and the forecast, and their seed can be sown"
@@ -642,7 +679,7 @@ test "pulled plants leave the map, the thirst and the forecast, and their seed c
     After 2 seasons, plot 1 has had 0 blossoms.
     Left alone, it would have had 0.
     """
-  check_after(poppy_beds(seasons: 2), typed, expected)
+  check_transcript(typed, expected, setup: poppy_beds(seasons: 2))
 }
 
 test "a pull names just the patches that had the species" with scenarios {
@@ -664,7 +701,7 @@ test "a pull names just the patches that had the species" with scenarios {
     After 2 seasons, plot 1 has had 0 blossoms.
     Left alone, it would have had 0.
     """
-  check_after(poppy_row, typed, expected)
+  check_transcript(typed, expected, setup: poppy_row)
 }
 
 test "a pull of many patches counts them, and leaves nothing to pull again" with scenarios {
@@ -681,7 +718,7 @@ test "a pull of many patches counts them, and leaves nothing to pull again" with
     After 2 seasons, plot 1 has had 0 blossoms.
     Left alone, it would have had 0.
     """
-  check_after(poppy_row, typed, expected)
+  check_transcript(typed, expected, setup: poppy_row)
 }
 
 test "a pulled shrub's shade and room go at once, but its bloom stays on the map" with scenarios {
@@ -714,7 +751,7 @@ test "a pulled shrub's shade and room go at once, but its bloom stays on the map
     After 6 seasons, plot 1 has had 33 blossoms.
     Left alone, it would have had 0.
     """
-  check_after(two_shrubs, typed, expected)
+  check_transcript(typed, expected, setup: two_shrubs)
 }
 
 test "pulling its nurse dooms a young cactus" with scenarios {
@@ -758,7 +795,7 @@ test "pulling its nurse dooms a young cactus" with scenarios {
     After 8 seasons, plot 1 has had 205 blossoms.
     Left alone, it would have had 174.
     """
-  check_after(setup, typed, expected)
+  check_transcript(typed, expected, setup)
 }
 
 test "a pulled cactus stops robbing its shrub" with scenarios {
@@ -794,7 +831,7 @@ test "a pulled cactus stops robbing its shrub" with scenarios {
     After 20 seasons, plot 1 has had 479 blossoms.
     Left alone, it would have had 317.
     """
-  check_after(setup, typed, expected)
+  check_transcript(typed, expected, setup)
 }
 
 test "bad pulls are refused, and the help tells of pulling" with scenarios {
@@ -868,10 +905,9 @@ test "bad pulls are refused, and the help tells of pulling" with scenarios {
     After 2 seasons, plot 1 has had 0 blossoms.
     Left alone, it would have had 0.
     """
-  check_after(poppy_beds(seasons: 2), typed, expected)
+  check_transcript(typed, expected, setup: poppy_beds(seasons: 2))
 }
 
-// The rest are the owner's examples of what the game has to refuse, warn of or explain.
 const mixed_beds: List<Text> = [
   "sow poppy C3:E3 60",
   "sow lupine C3:E3 20",
@@ -928,7 +964,7 @@ test "a pull that mixes another species in with its patches is refused" with sce
     After 2 seasons, plot 1 has had 0 blossoms.
     Left alone, it would have had 0.
     """
-  check_after(mixed_beds, typed, expected)
+  check_transcript(typed, expected, setup: mixed_beds)
 }
 
 test "a sowing that mixes another species in with its patches is refused" with scenarios {
@@ -962,7 +998,7 @@ test "a sowing that mixes another species in with its patches is refused" with s
     After 2 seasons, plot 1 has had 0 blossoms.
     Left alone, it would have had 0.
     """
-  check_after(mixed_beds, typed, expected)
+  check_transcript(typed, expected, setup: mixed_beds)
 }
 
 test "the forecast warns of seed that the whole list will wake" with scenarios {
@@ -1016,7 +1052,7 @@ test "the forecast warns of seed that the whole list will wake" with scenarios {
     After 4 seasons, plot 1 has had 0 blossoms.
     Left alone, it would have had 0.
     """
-  check_after(["wait 2", "sow poppy C3 200"], typed, expected)
+  check_transcript(typed, expected, setup: ["wait 2", "sow poppy C3 200"])
 }
 
 test "the forecast's warning covers just the patches that standing orders pour on" with scenarios {
@@ -1107,15 +1143,7 @@ test "the forecast's warning covers just the patches that standing orders pour o
     After 1 season, plot 1 has had 0 blossoms.
     Left alone, it would have had 0.
     """
-  check_game(1, typed, expected)
-}
-
-fn check_ending(plot: u32, typed: [Str], expected: Str) {
-  with_game(() => {
-    played = run_command("--plot {plot}", input: typed.join("\n"))
-    expect played.exit_code == 0
-    expect played.stdout.trim_end().split_text("\n\n").last() == expected
-  })
+  check_transcript(typed, expected)
 }
 
 test "one seed isn't blamed for the luck that follows it" with scenarios {
@@ -1126,7 +1154,7 @@ test "one seed isn't blamed for the luck that follows it" with scenarios {
     ghostflower, 14 brittlebush and 1 creosote seed.
     The desert hardly noticed you.
     """
-  check_ending(82, ["sow poppy A1 1", "water A1 to 30", "wait 120"], expected)
+  check_transcript([], expected, setup: ["sow poppy A1 1", "water A1 to 30", "wait 120"], plot: 82)
 }
 
 const spring_soaks: List<Text> = ["wait 2", "every spring water A3:H3 to 30", "wait 120"]
@@ -1139,7 +1167,7 @@ test "a loss of 499 is hardly noticed" with scenarios {
     ghostflower seed.
     The desert hardly noticed you.
     """
-  check_ending(2720, spring_soaks, expected)
+  check_transcript([], expected, setup: spring_soaks, plot: 2720)
 }
 
 test "a loss of 500 is blamed on the gardener" with scenarios {
@@ -1150,7 +1178,7 @@ test "a loss of 500 is blamed on the gardener" with scenarios {
     ghostflower seed.
     The desert would have done better asleep.
     """
-  check_ending(773, spring_soaks, expected)
+  check_transcript([], expected, setup: spring_soaks, plot: 773)
 }
 
 test "the game tells beforehand that pulling young lupine gives no seed" with scenarios {
@@ -1246,5 +1274,5 @@ test "the guide tells which species gets the room" with scenarios {
     After 2 seasons, plot 1 has had 0 blossoms.
     Left alone, it would have had 0.
     """
-  check_game(1, typed, expected)
+  check_transcript(typed, expected)
 }
