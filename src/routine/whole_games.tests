@@ -1,10 +1,12 @@
-// Compares standing orders with a gardener who keeps the same list on paper, and types it out.
+// Plays whole games with random standing orders. They're compared with a gardener who keeps the
+// same list on paper and types it out, and what they warn of is compared with what sprouts.
 import random
-import ./game { Game }
-import ./place { all_places }
-import ./playing { draw_species, expect_same_garden }
-import ./species { Species }
-import ./wording { listed }
+import ../game { Game }
+import ../garden { Garden }
+import ../place { Place, all_places }
+import ../playing { draw_species, expect_same_garden }
+import ../species { Species }
+import ../wording { listed, whereabouts, wrapped }
 
 // `patches` is one word, and `amount` is whatever follows it. A watering has no `seed`.
 data Entry { year: Text, when: Text, seed: Text?, patches: Text, amount: Text }
