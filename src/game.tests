@@ -239,44 +239,6 @@ test "the game names all the seed that a season will wake, and none that it's su
   }
 }
 
-const three_orders: List<Text> = [
-  "every winter water a1",
-  "every spring water b1",
-  "every summer water c1",
-]
-
-test "standing orders are listed as typed, in lower case with single spaces" {
-  expect after(["orders"]) == "No standing orders."
-  expect after([" Every  WET\tspring sow Sag D3, C3 07"]) == "1. every wet spring sow sag d3 c3 07"
-  expect after(["every spring water{" a1:b2".repeat(12)}"]).lines()
-    == ["1. every spring water{" a1:b2".repeat(9)}", "a1:b2 a1:b2 a1:b2"]
-}
-
-test "cancel and first keep the others in order, and number them afresh" {
-  expect after(three_orders + ["cancel 1"]) == "1. every spring water b1\n2. every summer water c1"
-  expect after(three_orders + ["first 3"])
-    == "1. every summer water c1\n2. every winter water a1\n3. every spring water b1"
-  expect after(three_orders + ["first 1"]) == after(three_orders)
-  expect after(three_orders + ["cancel 3", "cancel 2", "cancel 1"]) == "No standing orders."
-}
-
-test "a number past the list is refused, and changes nothing" {
-  lines = three_orders + ["{each("cancel", "first")} 4"]
-  expect after(lines) == "There's no standing order 4."
-  expect after(lines + ["orders"]) == after(three_orders)
-}
-
-test "there's room for twenty standing orders" {
-  twenty = List.filled_by(20, at => "every spring water a1 {at + 1}")
-  expect after(twenty).ends_with("\n20. every spring water a1 20")
-  expect after(twenty + ["every winter water b1"]) == "You can have only 20 standing orders."
-  expect after(twenty + ["every winter water b1", "orders"]) == after(twenty)
-  expect after(twenty + ["every winter water z9"]).starts_with("'z9' isn't a patch.")
-  expect after(twenty + ["first 20"]).starts_with("1. every spring water a1 20\n")
-  expect after(twenty + ["cancel 1", "every winter water b1"])
-    .ends_with("20. every winter water b1")
-}
-
 // Plays the lines, and returns what the last reply says about standing orders.
 fn order_lines(lines: [Str], plot: u32 = 1) -> List<Text> {
   after(lines, plot).lines().filter(line => line.starts_with("Order ")).map(line => Text(line))

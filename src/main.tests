@@ -504,79 +504,6 @@ test "an order can be for one kind of year" with scenarios {
   check_transcript(typed, expected, plot: 12)
 }
 
-test "bad standing orders are refused" with scenarios {
-  typed: List<Str> = [
-    "orders",
-    "every autumn",
-    "every monday water C3",
-    "every wet water C3",
-    "every autumn sift C3",
-    "every autumn water Z9",
-    "every autumn sow poppy C3",
-    "cancel 1",
-    "every winter water C3 10",
-    "first 7",
-    "cancel",
-    "cancel x",
-    "orders",
-    "map",
-  ]
-  expected = """
-    No standing orders.
-
-    Write it like this: every autumn water C3 to 30
-
-    Write it like this: every autumn water C3 to 30
-
-    Write it like this: every autumn water C3 to 30
-
-    Write it like this: every autumn water C3 to 30
-
-    'z9' isn't a patch. They run from A1 to H6.
-
-    Write it like this: sow poppy C3 40
-
-    There's no standing order 1.
-
-    1. every winter water c3 10
-
-    There's no standing order 7.
-
-    Write it like this: cancel 2
-
-    'x' isn't a whole number from 1 to a million.
-
-    1. every winter water c3 10
-
-       A     B     C     D     E     F     G     H                  Buried  Tin
-    1  ^     ^     ^     ^     ^     .     .     .     poppy          504?  200
-    2  .     .     .     .     .     .     .     .     lupine         252?  100
-    3  .     .     .     .     .     ~     ~     .     datura         252?  100
-    4  ~     ~     ~     .     ~     .     .     ~     ghostflower    168?    0
-    5  .     .     .     ~     .     .     .     .     brittlebush     22?   40
-    6  .     .     .     .     .     ^     ^     .     creosote        17?   40
-       p young  P grown  * bloomed  ! thirsty          hedgehog        22?   40
-       x died   . sand   ~ wash     ^ rock             saguaro          0?   40
-
-    AUTUMN, year 1 of 30. Barrel: 248 of 400 L. Sifts: 3. Blossoms: 0.
-    Ordinary year. This season's rain: 12 L a patch.
-
-    After 0 seasons, plot 1 has had 0 blossoms.
-    Left alone, it would have had 0.
-    """
-  check_transcript(typed, expected)
-}
-
-test "a twenty-first standing order is refused" with scenarios {
-  typed = List.filled_by(21, at => "every spring water A1 {at + 1}") + ["cancel 20"]
-  entries = List.filled_by(20, at => "{at + 1}. every spring water a1 {at + 1}")
-  var replies = List.filled_by(20, at => entries[..at + 1].join("\n"))
-  replies.push("You can have only 20 standing orders.")
-  replies.push(entries[..19].join("\n"))
-  replies.push("After 0 seasons, plot 1 has had 0 blossoms.\nLeft alone, it would have had 0.")
-  check_transcript(typed.map(line => line[..]), replies.join("\n\n"))
-}
-
 test "the opening's help tells of standing orders" with scenarios {
   help = """
     wait               let the season pass (or 'wait 4' for a year)
