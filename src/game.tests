@@ -1,6 +1,7 @@
 import random
 import ./place { all_places }
 import ./playing { after, draw_species, expect_same_garden, poppy_beds }
+import ./routine { order_lines }
 import ./stand { Stand }
 import ./weather { Weather }
 import ./wild
@@ -237,80 +238,6 @@ test "the game names all the seed that a season will wake, and none that it's su
 
     check_stirrings(edit game, all_places[..2])
   }
-}
-
-// Plays the lines, and returns what the last reply says about standing orders.
-fn order_lines(lines: [Str], plot: u32 = 1) -> List<Text> {
-  after(lines, plot).lines().filter(line => line.starts_with("Order ")).map(line => Text(line))
-}
-
-test "a standing order serves whole patches in reading order, and goes on past a skip" {
-  lines: List<Str> = [
-    "every autumn water h1:a1 to 58",
-    "every autumn water a2:g2 5",
-    "every autumn water a5 2",
-    "every autumn sow creosote a2 h1 g1 15",
-    "every autumn sow creosote a3 10",
-    "wait",
-  ]
-  expect after(lines).lines()[..6] == [
-    "Order 1 poured 246 L, and skipped E1, G1 and H1.",
-    "Order 2 poured 0 L, and skipped 7 patches.",
-    "Order 3 poured 2 L.",
-    "Order 4 sowed 30 creosote seed, and skipped A2.",
-    "Order 5 sowed 10 creosote seed.",
-    "Autumn of year 1 passes.",
-  ]
-}
-
-test "a patch that needs nothing is neither served nor skipped, even with an empty barrel" {
-  lines: List<Str> = [
-    "every autumn water a1",
-    "every autumn water c3 to 12",
-    "every autumn sow poppy shade 500",
-    "every autumn water c3:d3 to 13",
-    "water c3 248",
-    "wait",
-  ]
-  expect order_lines(lines) == ["Order 4 poured 0 L, and skipped D3."]
-}
-
-test "standing orders come after what was typed, and each sees the ones before it" {
-  lines: List<Str> = [
-    "every autumn water c3 5",
-    "every autumn water c3 to 30",
-    "water c3 3",
-    "wait",
-  ]
-  expect order_lines(lines) == ["Order 1 poured 5 L.", "Order 2 poured 10 L."]
-}
-
-test "a standing order runs in just its seasons and its kind of year" {
-  outlook = each("", "dry", "ordinary", "wet")
-  when = each("season", "autumn", "winter", "spring", "summer")
-  var game = Game(12), runs = 0
-  _ = game.reply("every {outlook} {when} water a1 1")
-  for _ in 0..40 {
-    is_due = (outlook == "" or outlook == game.garden.outlook().name)
-      and (when == "season" or when == game.garden.season().name)
-    expect game.reply("wait").has("Order 1 poured 1 L.") == is_due
-    if is_due { runs += 1 }
-  }
-
-  expect runs > 0
-}
-
-test "shade and a species' patches are found afresh each season" {
-  lines: List<Str> = [
-    "every season water brittlebush 20",
-    "every season sow saguaro shade 3",
-    "sow brittlebush c3 40",
-    "water c3 to 35",
-  ]
-  expect not after(lines + ["wait"]).contains("poured")
-  expect order_lines(lines + ["wait", "wait"])[0] == "Order 1 poured 20 L."
-  expect not after(lines + ["wait 5"]).contains("sowed")
-  expect after(lines + ["wait 5", "wait"]).contains("Order 2 sowed 3 saguaro seed.")
 }
 
 test "the list ends with the forecast, which follows what's done by hand" {

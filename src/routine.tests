@@ -3,6 +3,11 @@ import server/scenarios
 import ./main { check_transcript }
 import ./playing { after }
 
+// Plays the lines, and returns what the last reply says about standing orders.
+pub fn order_lines(lines: [Str], plot: u32 = 1) -> List<Text> {
+  after(lines, plot).lines().filter(line => line.starts_with("Order ")).map(line => Text(line))
+}
+
 const three_orders: List<Text> = [
   "every winter water a1",
   "every spring water b1",
