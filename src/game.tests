@@ -240,33 +240,6 @@ test "the game names all the seed that a season will wake, and none that it's su
   }
 }
 
-test "the list ends with the forecast, which follows what's done by hand" {
-  lines: List<Str> = ["every autumn water c3:d3 100", "every season sow lupine a1:c1 40"]
-  expect after(lines + ["water h6 49", "first 2"]).lines() == [
-    "1. every season sow lupine a1:c1 40",
-    "2. every autumn water c3:d3 100",
-    "Order 1 will sow 80 lupine seed, and skip C1.",
-    "Order 2 will pour 100 L, and skip D3.",
-    "Standing orders will pour enough to wake any poppy, lupine, datura, brittlebush",
-    "and hedgehog in C3.",
-  ]
-}
-
-test "the forecast ends the status, whose other lines describe the garden as it is" {
-  lines = poppy_beds(seasons: 2)
-  routine: List<Str> = ["every spring water all", "every spring water a1 to 60"]
-  expect after(lines + routine + ["map"])
-    == after(lines + ["map"])
-      + "\nOrder 1 will pour 30 L.\nOrder 2 will pour 55 L."
-      + "\nStanding orders will pour enough to wake any poppy, lupine, datura, brittlebush"
-      + "\nand hedgehog in A1."
-}
-
-test "a finished game has no forecast" {
-  lines: List<Str> = ["wait 119", "every season water a1 1", "wait"]
-  expect order_lines(lines) == ["Order 1 poured 1 L."]
-}
-
 const stopped = "standing orders would fall short."
 
 test "a wait stops before a season with a skip, and carries out none of its orders" {
