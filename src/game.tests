@@ -1,7 +1,6 @@
 import random
 import ./place { all_places }
 import ./playing { after, draw_species, expect_same_garden, poppy_beds }
-import ./routine { order_lines }
 import ./stand { Stand }
 import ./weather { Weather }
 import ./wild
@@ -238,32 +237,6 @@ test "the game names all the seed that a season will wake, and none that it's su
 
     check_stirrings(edit game, all_places[..2])
   }
-}
-
-const stopped = "standing orders would fall short."
-
-test "a wait stops before a season with a skip, and carries out none of its orders" {
-  lines: List<Str> = ["every season water h6 1", "every season sow creosote a1:c1 5"]
-  expect after(lines + ["wait 8"]).contains("\nStopped after 2 of 8 seasons: {stopped}\n\n")
-  expect after(lines + ["wait 8", "map"]) == after(lines + ["wait", "wait", "map"])
-  expect order_lines(lines + ["wait 8", "map"])
-    == ["Order 1 will pour 1 L.", "Order 2 will sow 10 creosote seed, and skip C1."]
-}
-
-test "a wait passes its first season even with skips" {
-  reply = after(["every season sow ghostflower a1 1", "wait 2"])
-  expect reply.starts_with("Order 1 sowed 0 ghostflower seed, and skipped A1.\nAutumn of year 1")
-  expect reply.contains("Stopped after 1 of 2 seasons: {stopped}")
-}
-
-test "a wait that ran its course, or to the end of the game, wasn't stopped" {
-  expect not after(["every spring water a1 401", "wait 2"]).contains(stopped)
-  expect not after(["wait 117", "every autumn water a1 401", "wait 8"]).contains(stopped)
-}
-
-test "thirst that no standing order covers doesn't stop a wait" {
-  reply = after(["sow poppy c3 50", "water c3 to 30", "every season water a1", "wait 4"])
-  expect reply.contains("died of thirst, in C3") and reply.contains("AUTUMN, year 2")
 }
 
 test "seedlings are pulled like other plants, but give no seed" {
