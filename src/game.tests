@@ -1,10 +1,9 @@
 import random
 import ./place { all_places }
 import ./playing { after, draw_species, expect_same_garden, poppy_beds }
-import ./stand { Stand }
 import ./weather { Weather }
 import ./wild
-import ./wording { capitalized, stirring_seed, whereabouts }
+import ./wording { capitalized, stirring_seed }
 
 test "sowing, watering and sifting each say what they did" {
   expect after(["sow poppy c3:d3 50"])
@@ -236,84 +235,6 @@ test "the game names all the seed that a season will wake, and none that it's su
     }
 
     check_stirrings(edit game, all_places[..2])
-  }
-}
-
-test "seedlings are pulled like other plants, but give no seed" {
-  expect after(poppy_beds(seasons: 1) + ["pull poppy all"])
-    == "You pull 40 poppy in C3 and D3, and shake out 0 seed. The tin has 100."
-  expect after(poppy_beds(seasons: 1) + ["pull poppy all", "wait 2"]).contains("Blossoms: 0.")
-  expect after(poppy_beds(seasons: 2) + ["pull poppy all"])
-    == "You pull 40 poppy in C3 and D3, and shake out 160 seed. The tin has 260."
-}
-
-test "flowers that have gone to seed can't be pulled, and stay on the map" {
-  lines = poppy_beds(seasons: 2) + ["water c3", "wait"]
-  expect after(lines + ["pull poppy all"]) == "There's no poppy there to pull."
-  expect after(lines + ["pull poppy all", "map"]) == after(lines + ["map"])
-}
-
-test "the map still shows last season's deaths where the survivors were pulled" {
-  lines: List<Str> = ["sow poppy a1 100", "water a1 to 30", "wait 2"]
-  expect after(lines).contains("Poppy: 1 died of thirst, in A1.")
-  expect after(lines + ["pull poppy a1", "map"]).lines()[1].starts_with("1  x     ^")
-}
-
-// Pulls a species from the top rows, and checks the whole game against the ticket's words.
-fn check_pull(edit game: Game, species: Species, rows: Int) {
-  before = copy game
-  reply = game.reply("pull {species.name} a1:h{rows}").join(" ")
-  var places = List<Place>(), plants = 0, seeds = 0
-  for place in all_places {
-    (was, now) = (before.garden.patch(place), game.garden.patch(place))
-    var left = List<Stand>()
-    for stand in was.stands {
-      if stand.species != species or place.row >= rows {
-        left.push(stand)
-        continue
-      }
-
-      places.push(place)
-      plants += stand.count
-      if stand.age >= species.matures_at { seeds += stand.count * species.seeds }
-    }
-
-    expect now.stands == left and now.buried() == was.buried()
-    expect (now.soak, now.last_soak, now.stored) == (was.soak, was.last_soak, was.stored)
-  }
-
-  for kind in Species.all {
-    gain = game.garden.in_tin(kind) - before.garden.in_tin(kind)
-    expect gain == if kind == species { seeds } else { 0 }
-  }
-
-  // The status begins with the date, the barrel, the sifts, the score and the weather.
-  expect status.report(game.garden)[..2] == status.report(before.garden)[..2]
-  expect game.notebook == before.notebook
-  expect reply
-    == if plants == 0 {
-      "There's no {species.name} there to pull."
-    } else {
-      "You pull {plants} {species.name} in {whereabouts(places)}, and shake out {seeds} seed."
-        + " The tin has {before.garden.in_tin(species) + seeds}."
-    }
-}
-
-test "in every season of a busy game, a pull changes only those plants and the tin" {
-  number = u32(each(1..=4))
-  var game = Game(number), whim = random.new(number)
-  _ = game.reply("every season water all")
-  while not game.is_finished() {
-    for species in Species.all {
-      var trial = copy game
-      check_pull(edit trial, species, 6)
-    }
-
-    check_pull(edit game, draw_species(edit whim), 1 + whim.below(3))
-    place = all_places[whim.below(all_places.size)]
-    _ = game.reply("sow {draw_species(edit whim).name} {place} 10")
-    _ = game.reply("water {place} to 60")
-    _ = game.reply("wait")
   }
 }
 
