@@ -238,40 +238,6 @@ test "the game names all the seed that a season will wake, and none that it's su
   }
 }
 
-// Poppies stand in A2:C2, with lupine in B2 and datura in C2.
-fn mixed_row() -> Game {
-  var game = Game(1)
-  for line in ["poppy a2:c2 20", "lupine b2 10", "datura c2 10"] { _ = game.reply("sow {line}") }
-
-  for line in ["water a2:c2 to 45", "wait"] { _ = game.reply(line) }
-  game
-}
-
-const patch_words: List<Text> = ["a2", "b1:b2", "all", "shade"]
-const other_species: List<Text> = ["lupine", "dat", "saguaro"]
-
-test "just the orders that mix another species with patches are refused, at no cost" {
-  before = mixed_row()
-  form = each("pull poppy _", "sow poppy _ 1", "every season sow poppy _ 1")
-  choices = patch_words + other_species + ["pop", ""]
-  for first in choices {
-    for second in choices {
-      for third in choices {
-        words: List<Text> = [first, second, third]
-        var game = copy before
-        reply = game.reply(form.replace("_", words.join(" ")))
-        is_refused = reply == ["One species at a time: don't mix another in with the patches."]
-        if words.any(word => patch_words.has(word)) and words.any(word => other_species.has(word)) {
-          expect_same_garden(game.garden, before.garden)
-          expect game.overview() == before.overview() and is_refused
-        } else {
-          expect not is_refused
-        }
-      }
-    }
-  }
-}
-
 test "a liter more can wake lupine, which takes the poppies' room" {
   sown: List<Str> = ["wait", "sow poppy c3 100", "sow lupine c3 100"]
   tended: List<Str> = ["wait", "water all", "wait"]

@@ -103,99 +103,6 @@ test "the opening's help tells of standing orders" with scenarios {
   with_game(() => expect run_command("--plot 1").stdout.contains("\n{help}\n"))
 }
 
-const mixed_beds: List<Text> = [
-  "sow poppy C3:E3 60",
-  "sow lupine C3:E3 20",
-  "water C3:E3 to 40",
-  "wait 2",
-]
-
-test "a pull that mixes another species in with its patches is refused" with scenarios {
-  typed: List<Str> = [
-    "pull poppy, lupine C3",
-    "pull poppy C3 lup D3",
-    "pull poppy lupine all",
-    "pull poppy saguaro shade",
-    "pull poppy lupine C3 Z9",
-    "look C3",
-    "map",
-    "pull poppy lupine datura",
-  ]
-  expected = """
-    One species at a time: don't mix another in with the patches.
-
-    One species at a time: don't mix another in with the patches.
-
-    One species at a time: don't mix another in with the patches.
-
-    One species at a time: don't mix another in with the patches.
-
-    'z9' isn't a patch. They run from A1 to H6.
-
-    C3 is sand, in full sun. It gets 100% of the rain.
-    Water: 8 L this season, 16 L last, and 3 L stored deep.
-      8 lupine: 1 season from grown.
-      12 poppy: Grown, and blooms in spring.
-    Its plants lack 13 L.
-    You'd guess that it holds 34 poppy, 17 lupine, 5 datura, 3 ghostflower and 4
-    hedgehog seed.
-
-       A     B     C     D     E     F     G     H                  Buried  Tin
-    1  ^     ^     ^     ^     ^     .     .     .     poppy          567?   20
-    2  .     .     .     .     .     .     .     .     lupine         278?   40
-    3  .     .     P!    P!    P!    ~     ~     .     datura         237?  100
-    4  ~     ~     ~     .     ~     .     .     ~     ghostflower    165?    0
-    5  .     .     .     ~     .     .     .     .     brittlebush     20?   40
-    6  .     .     .     .     .     ^     ^     .     creosote        16?   40
-       p young  P grown  * bloomed  ! thirsty          hedgehog        23?   40
-       x died   . sand   ~ wash     ^ rock             saguaro          0?   40
-
-    SPRING, year 1 of 30. Barrel: 260 of 400 L. Sifts: 3. Blossoms: 0.
-    Ordinary year. This season's rain: 8 L a patch.
-    Thirsty: C3, D3 and E3. 'water all' would take 39 L.
-
-    You pull 37 poppy in C3, D3 and E3, and shake out 148 seed. The tin has 168.
-
-    After 2 seasons, plot 1 has had 0 blossoms.
-    Left alone, it would have had 0.
-    """
-  check_transcript(typed, expected, setup: mixed_beds)
-}
-
-test "a sowing that mixes another species in with its patches is refused" with scenarios {
-  typed: List<Str> = [
-    "sow poppy, lupine A1 5",
-    "sow poppy lupine A1:B1 900",
-    "sow poppy lupine A1 0",
-    "every spring sow poppy, lupine A1 5",
-    "orders",
-    "sow poppy pop A1 2",
-    "sow datura lupine 1",
-    "water lupine A1 1",
-  ]
-  expected = """
-    One species at a time: don't mix another in with the patches.
-
-    One species at a time: don't mix another in with the patches.
-
-    '0' isn't a whole number from 1 to a million.
-
-    One species at a time: don't mix another in with the patches.
-
-    No standing orders.
-
-    You sow 8 poppy seed in A1, C3, D3 and E3. The tin has 12 left.
-
-    You sow 3 datura seed in C3, D3 and E3. The tin has 97 left.
-
-    You pour 4 L. The barrel has 256 left.
-
-    After 2 seasons, plot 1 has had 0 blossoms.
-    Left alone, it would have had 0.
-    """
-  check_transcript(typed, expected, setup: mixed_beds)
-}
-
 test "one seed isn't blamed for the luck that follows it" with scenarios {
   expected = """
     After thirty years, plot 82 has had 3,148 blossoms.

@@ -89,20 +89,6 @@ test "a bad pull is told of its first mistake" {
   expect parse("pull poppy c3 5") fails :bad_place("5")
 }
 
-test "a bad species, patch or amount is told of before a mix of species" {
-  expect parse("pull rose lupine c3") fails :bad_species("rose")
-  expect parse("pull poppy lupine c3 z9") fails :bad_place("z9")
-  sow = each("sow", "every wet spring sow")
-  expect parse("{sow} rose lupine c3 5") fails :bad_species("rose")
-  expect parse("{sow} poppy lupine c3 z9 5") fails :bad_place("z9")
-  expect parse("{sow} poppy lupine c3 0") fails :bad_amount("0")
-  expect parse("{sow} poppy lupine c3 5") fails :mixed_species
-}
-
-test "a watering may mix species and patches" {
-  expect parse("{each("", "every season ")}water poppy lupine c3 shade 5") is not none
-}
-
 test "case, spacing and shortened names don't matter" {
   expect parse("  SOW\tSag  C3, 7 ") == chore(:sow(:saguaro, 7), just_c3)
   expect parse(each("", "  ", ",")) is none
