@@ -1,3 +1,4 @@
+import ./playing { after, poppy_beds }
 import ./stand { Fate }
 
 const quiet = Story { fates: [], sproutings: [] }
@@ -56,4 +57,10 @@ test "the water map shows what was poured" {
   var garden = Garden(1)
   _ = garden.water(all_places[..1], :up_to(123))
   expect water(garden)[2].starts_with("1  123{symbol(garden.patch(all_places[0]).ground)}  ")
+}
+
+test "the map shows the season that has just passed" {
+  lines = poppy_beds(seasons: 2) + ["water c3", "wait"]
+  expect after(lines + ["map"]).lines()[3].starts_with("3  .     .     P*    x     .")
+  expect after(lines + ["wait", "map"]).lines()[3].starts_with("3  .     .     .     .     .")
 }

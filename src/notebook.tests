@@ -1,5 +1,6 @@
 import random
 import ./garden { Dose, Garden }
+import ./playing { after }
 
 fn truth(garden: Garden, species: Species) -> Int {
   all_places.sum(place => garden.patch(place).bank(species).buried)
@@ -110,4 +111,40 @@ test "no estimate is more than could be there, or less than must be" {
       expect sure.fewest <= count <= (sure.most else count)
     }
   }
+}
+
+test "sowing raises the estimate where it was sown, unless it's refused" {
+  lines: List<Str> = ["sow saguaro b2:c2 12", "sow saguaro c2 5", "sow saguaro d2 12"]
+  expect after(lines + ["map saguaro"]).lines()[2..5] == [
+    "1  .     .     .     .     .     .     .     .",
+    "2  .     12    17    .     .     .     .     .",
+    "3  .     .     .     .     .     .     .     .",
+  ]
+  expect after(lines + ["map"]).lines()[8].words().list().last_items(3) == ["saguaro", "29?", "11"]
+}
+
+test "sifting replaces the guess for that patch, and no other" {
+  guess = "You'd guess that it holds 10 poppy, 5 lupine, 5 datura and 4 ghostflower seed."
+  expect after(["look c3"]).ends_with(guess)
+  expect after(["sift c3", "look d3"]).ends_with(guess)
+  expect after(["sift c3", "look c3"])
+    .ends_with("You'd guess that it holds 8 poppy, 5 lupine, 6 datura and 3 hedgehog seed.")
+}
+
+test "each season of a long wait lowers the estimate of sleeping seed" {
+  // Ants and rot take 5% a season, and 40 * 0.95 * 0.95 * 0.95 is 34.3.
+  expect after(["sow saguaro a1 40", "wait 3", "map saguaro"]).lines()[2].starts_with("1  34  ")
+}
+
+test "when the only seed that was sown comes up, none is thought to be left" {
+  lines: List<Str> = ["sow saguaro a1 1", "wait 3", "water a1 to 55", "wait"]
+  expect after(lines, plot: 12).contains("Saguaro: 1 seed sprouted in A1.")
+  expect after(lines + ["map saguaro"], plot: 12).lines()[2].starts_with("1  .  ")
+}
+
+test "sown seed isn't written off just because none of it came up" {
+  lines: List<Str> = ["sow saguaro a1 8", "wait 3", "water a1 to 55", "wait"]
+  expect not after(lines, plot: 2).contains("Saguaro")
+  expect after(lines + ["sift a1"], plot: 2).contains("6 saguaro")
+  expect after(lines + ["map saguaro"], plot: 2).lines()[2].starts_with("1  6  ")
 }

@@ -1,3 +1,7 @@
+import ./game { Game }
+import ./place { all_places }
+import ./playing { after }
+
 const c3 = Place { column: 2, row: 2 }
 
 fn told(seeds: [Count]) -> Text { report(c3, finds_in(seeds)).join("\n") }
@@ -17,4 +21,30 @@ test "a long report is wrapped, and loses nothing" {
     You sift C3, count 1,234,567 poppy, 1 lupine, 2 datura, 1,000 ghostflower, 4
     brittlebush, 5 creosote, 6 hedgehog and 7 saguaro seed, and put it all back.
     """
+}
+
+test "sifting and looking change nothing that grows" {
+  expect after(["sift c3", "map poppy", "wait 40", "map water"]) == after(["wait 40", "map water"])
+}
+
+// Reads the counts back out of a sift's reply, in the order of `Species.all`.
+fn counts_told(reply: [Text]) -> List<Int> {
+  text = reply.join(" ").replace(",", "")
+  words = text.words().list()
+  Species.all.map(species => {
+    at = words.find(species.name) else return 0
+    words[at - 1].to_int() else panic("a count comes before each name")
+  })
+}
+
+test "the sample that the player reads is what's in the soil, in every patch" {
+  var game = Game(u32(each(1..=3)))
+  _ = game.reply(each("", "wait 9"))
+  for place in all_places {
+    var sifter = copy game
+    reply = sifter.reply("sift {place}")
+    expect reply[0].starts_with("You sift {place}, ")
+    expect counts_told(reply)
+      == Species.all.map(species => Int(game.garden.patch(place).bank(species).buried))
+  }
 }
