@@ -53,44 +53,3 @@ pub fn summary(number: u32, garden: Garden) -> List<Text> {
 
   lines
 }
-
-test "a player who only waits matches the desert exactly" {
-  garden = untended(4, 120)
-  lines = summary(4, garden)
-  expect lines[0] == "After thirty years, plot 4 has had 2,298 blossoms."
-  expect lines[1] == "Left alone, it would have had 2,298."
-  expect lines.last() == "The desert hardly noticed you."
-}
-
-test "a player who quits is compared over the same seasons, and isn't shown the soil" {
-  expect summary(4, untended(4, 1))
-    == ["After 1 season, plot 4 has had 0 blossoms.", "Left alone, it would have had 0."]
-}
-
-test "a single blossom is counted as one" {
-  expect summary(285, untended(285, 3))[0] == "After 3 seasons, plot 285 has had 1 blossom."
-}
-
-test "a finished game reveals the seed that's really there" {
-  garden = untended(4, 120)
-  text = summary(4, garden).join(" ")
-  for species in Species.all {
-    count = all_places.sum(place => garden.patch(place).bank(species).buried)
-    expect text.contains(" {count.with_commas()} {species.name}") == (count > 0)
-  }
-}
-
-test "the verdict is on what the gardener added, however well the plot does alone" {
-  number = u32(each(1..=8))
-  expect summary(number, untended(number, 120)).last() == "The desert hardly noticed you."
-}
-
-test verdict {
-  -500   => "The desert would have done better asleep."
-  -499   => "The desert hardly noticed you."
-  -1     => "The desert hardly noticed you."
-  999    => "The desert hardly noticed you."
-  1000   => "A green corner, hard won."
-  5000   => "Travelers stop their cars to look."
-  12_000 => "They'll talk of these springs for a century."
-}

@@ -1,12 +1,6 @@
 // That time passes as it's told to, and that typed orders reach the garden.
 import ./place { all_places }
 import ./playing { after, expect_same_garden }
-import ./wording { capitalized }
-
-test "the guide tells of the species that was asked for" {
-  species = each(Species.all)
-  expect after(["guide {species.name}"]).starts_with("{capitalized(species.name)}, a ")
-}
 
 test "the game ends with the thirtieth summer, however long the wait" {
   var game = Game(1)

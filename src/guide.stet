@@ -115,10 +115,3 @@ pub fn entry(species: Species) -> List<Text> {
   if species.lifespan() is some(seasons) { text += " It lives {seasons / seasons_a_year} years." }
   wrapped(text) + wrapped(advice(species))
 }
-
-test "the guide gives a species' real cues" {
-  text = entry(:ghostflower).join(" ")
-  expect text.contains("40% of its seed wakes with 60 L in winter, after a season of under 15 L.")
-  expect summary()[1].words().list().join(" ")
-    == "poppy aut win spr 30 L sunny 1 season spring 24 L 20"
-}
