@@ -76,3 +76,21 @@ test "a loss of 500 is blamed on the gardener" with scenarios {
     """
   check_transcript([], expected, setup: spring_soaks, plot: 773)
 }
+
+test "thirty years of lupine are praised, and no order is read after them" with scenarios {
+  setup: List<Str> = [
+    "sow lupine A3:D3 25",
+    "every season water lupine",
+    "every autumn water A3:D3 to 40",
+    "wait 120",
+  ]
+  typed: List<Str> = ["map"]
+  expected = """
+    After thirty years, plot 3 has had 6,814 blossoms.
+    Left alone, it would have had 1,305.
+    Really still asleep in the ground: 504 poppy, 2,118 lupine, 39 datura, 40
+    ghostflower and 26 brittlebush seed.
+    Travelers stop their cars to look.
+    """
+  check_transcript(typed, expected, setup, plot: 3)
+}

@@ -18,6 +18,50 @@ test "the guide tells of the species that was asked for" {
   expect after(["guide {species.name}"]).starts_with("{capitalized(species.name)}, a ")
 }
 
+test "an entry tells all about one species" with scenarios {
+  typed: List<Str> = [
+    "guide saguaro",
+    "guide ghost",
+    "guide bri",
+    "GUIDE datura",
+    "guide rose",
+    "guide poppy lupine",
+  ]
+  expected = """
+    Saguaro, a cactus, is 's' on the map. About 15% of its seed wakes with 55 L in
+    summer. Ants and rot take 5% of its seed each season. It's grown in 10 years,
+    drinks 24 L a season, and blooms in summer, when each plant makes 80 blossoms
+    and 10 seeds.
+    It needs a grown shrub's shade for ten years, then robs it. Start early.
+
+    Ghostflower, a flower, is 'g' on the map. About 40% of its seed wakes with 60 L
+    in winter, after a season of under 15 L. Ants and rot take 1% of its seed each
+    season. It's grown in 1 season, drinks 36 L a season, and blooms in spring,
+    when each plant makes 5 blossoms and 4 seeds. Summer kills it.
+    You start with none, but one drift of it sleeps in this plot. Sift to find it.
+
+    Brittlebush, a shrub, is 'b' on the map. About 30% of its seed wakes with 35 L
+    in autumn or spring, out of the shade. Ants and rot take 5% of its seed each
+    season. It's grown in 1 year, drinks 16 L a season, and blooms in winter, when
+    each plant makes 8 blossoms and 8 seeds. It lives 12 years.
+    The quickest shade there is, though it may not outlast a saguaro's youth.
+
+    Datura, a flower, is 'd' on the map. About 35% of its seed wakes with 45 L in
+    autumn, spring or summer. Ants and rot take 3% of its seed each season. It's
+    grown in 1 season, drinks 40 L a season, and blooms in autumn, when each plant
+    makes 2 blossoms and 4 seeds. Winter kills it.
+    Wake it in summer. An autumn soak wakes it just in time for the frost.
+
+    'rose' isn't a species. Try 'guide'.
+
+    Write it like this: guide poppy
+
+    After 0 seasons, plot 1 has had 0 blossoms.
+    Left alone, it would have had 0.
+    """
+  check_transcript(typed, expected)
+}
+
 // Whether a seedling from that season, on that much water, has a turn when pulling it gives seed.
 fn ever_gives_seed(species: Species, woke_in: Season, water: Int) -> Bool {
   var stand = Stand { species, count: room_for(species.form) }, rng = random.new(1)

@@ -88,5 +88,8 @@ test "a game opens with the welcome, the help, the map and the status" with scen
 }
 
 test "a bad plot number is refused" with scenarios {
-  with_game(() => expect run_command("--plot {each("-1", "x", "4294967296")}").exit_code == 2)
+  with_game(() => {
+    refused = run_command("--plot {each("-1", "x", "4294967296")}", input: "wait\n")
+    expect refused.exit_code == 2 and refused.stdout == "" and refused.stderr.contains("plot")
+  })
 }

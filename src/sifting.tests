@@ -1,4 +1,6 @@
+import server/scenarios
 import ./game { Game }
+import ./main { check_transcript }
 import ./place { all_places }
 import ./playing { after }
 
@@ -47,4 +49,53 @@ test "the sample that the player reads is what's in the soil, in every patch" {
     expect counts_told(reply)
       == Species.all.map(species => Int(game.garden.patch(place).bank(species).buried))
   }
+}
+
+test "three sifts a season each find what was sown, and put it back" with scenarios {
+  typed: List<Str> = [
+    "sift A1",
+    "sow saguaro A1 20",
+    "sift A1",
+    "sift A1",
+    "sift B1",
+    "look A1",
+    "wait",
+    "sift A1",
+  ]
+  expected = """
+    You sift A1, and find no seed.
+
+    You sow 20 saguaro seed in A1. The tin has 20 left.
+
+    You sift A1, count 20 saguaro seed, and put it all back.
+
+    You sift A1, count 20 saguaro seed, and put it all back.
+
+    There's no time for more sifting this season.
+
+    A1 is sand, in full sun. It gets 100% of the rain.
+    Water: 21 L this season, 0 L last, and 0 L stored deep.
+    You'd guess that it holds 20 saguaro seed.
+
+    Autumn of year 1 passes. Nothing stirs.
+
+       A     B     C     D     E     F     G     H                  Buried  Tin
+    1  .     .     .     .     .     .     .     .     poppy          474?  200
+    2  .     .     ~     .     .     .     .     .     lupine         242?  100
+    3  ~     ~     .     ~     .     .     ~     .     datura         239?  100
+    4  .     .     .     .     ~     ~     .     ~     ghostflower    163?    0
+    5  .     .     .     .     .     .     .     .     brittlebush     21?   40
+    6  .     .     ^     .     .     .     .     .     creosote        16?   40
+       p young  P grown  * bloomed  ! thirsty          hedgehog        21?   40
+       x died   . sand   ~ wash     ^ rock             saguaro         19?   20
+
+    WINTER, year 1 of 30. Barrel: 356 of 400 L. Sifts: 3. Blossoms: 0.
+    Ordinary year. This season's rain: 18 L a patch.
+
+    You sift A1, count 19 saguaro seed, and put it all back.
+
+    After 1 season, plot 82 has had 0 blossoms.
+    Left alone, it would have had 0.
+    """
+  check_transcript(typed, expected, plot: 82)
 }
