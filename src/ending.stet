@@ -20,7 +20,8 @@ fn verdict(gain: Int) -> Str {
   "They'll talk of these springs for a century."
 }
 
-// Luck alone moves a final score by about 500, so less than that earns neither blame nor praise.
+// Luck alone can move a final score by about 500, and now and then by more. So less than that earns
+// neither blame nor praise.
 claim every gain in -499..=499 { verdict(gain) == verdict(0) }
 
 // The game is over, so this gives the truth about the soil.

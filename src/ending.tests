@@ -1,4 +1,5 @@
 import server/scenarios
+import ./game { Game }
 import ./main { check_transcript }
 
 test "a player who only waits matches the desert exactly" {
@@ -51,6 +52,13 @@ test "one seed isn't blamed for the luck that follows it" with scenarios {
     The desert hardly noticed you.
     """
   check_transcript([], expected, setup: ["sow poppy A1 1", "water A1 to 30", "wait 120"], plot: 82)
+}
+
+test "now and then luck moves the score by more than 500, as the README says" {
+  (plot, gain) = each((u32(817), -709), (u32(771), 1281))
+  var game = Game(plot)
+  for line in ["sow poppy A1 1", "water A1 to 30", "wait 120"] { _ = game.reply(line) }
+  expect game.garden.blossoms - untended(plot, 120).blossoms == gain
 }
 
 const spring_soaks: List<Text> = ["wait 2", "every spring water A3:H3 to 30", "wait 120"]
